@@ -1,0 +1,95 @@
+// The exclusion zones around active work and fresh concrete.
+import ./map { Point, are_closer }
+import ./piles { Position, State }
+import ./spacing { Spacing }
+
+// The engineer's rule, straight from the table: whether `source` forbids drilling at `point`.
+pub spec fn forbids(spacing: Spacing, source: Position, point: Point, now: Moment) -> Bool {
+  any row in spacing.rows {
+    are_closer(source.pile.center, point, row.distance) and match source.state {
+      :planned => false
+      :claimed(_) | :bored(_) => true
+      :poured(pour) =>
+        (now.micros() - pour.ended.micros()) * 100 < row.until_hours.units * 3_600_000_000
+    }
+  }
+}
+
+// Sums of times are clamped here, in about the year 20,000.
+const end_of_time = Moment.from_seconds(576_460_752_303)
+
+// A pile that's in the way. `until` is none for active work, whose end nobody knows.
+pub data Obstacle { source: Position, until: Moment? }
+
+pub fn obstacle(spacing: Spacing, source: Position, point: Point, now: Moment) -> Obstacle? {
+  claim (result is not none) == forbids(spacing, source, point, now)
+  claim if result is some(found) { found.source == source }
+  claim if result is some(found) { (found.until is none) == source.state.is_active() }
+
+  // The time that's given is exactly when the pile stops being in the way.
+  claim if result?.until is some(until) and until < end_of_time {
+    every time: Moment { forbids(spacing, source, point, time) == (time < until) }
+  }
+
+  if source.state is :planned { return none }
+  wait = try spacing.wait_between(source.pile.center, point)
+  :poured(pour) = source.state else return Obstacle { source, until: none }
+  if now - pour.ended < wait { Obstacle { source, until: pour.ended + wait } } else { none }
+}
+
+pub fn obstacles(
+  spacing: Spacing,
+  others: [Position],
+  point: Point,
+  now: Moment,
+) -> List<Obstacle> {
+  claim result.is_empty() == every other in others { not forbids(spacing, other, point, now) }
+  claim every other in others {
+    if forbids(spacing, other, point, now) { result.any(found => found.source == other) }
+  }
+
+  claim every found in result { forbids(spacing, found.source, point, now) }
+
+  others.filter_map(other => obstacle(spacing, other, point, now))
+}
+
+// Returns when the last of these is out of the way, or none if that isn't known.
+pub fn opening(in_the_way: [Obstacle], now: Moment) -> Moment? {
+  claim (result is none) == in_the_way.any(found => found.until is none)
+  claim if result is some(time) {
+    every found in in_the_way { found.until is some(until) and until <= time }
+  }
+
+  claim if result is some(time) { time == now or in_the_way.any(found => found.until == time) }
+
+  var latest = now
+  for found in in_the_way { latest = max(latest, try found.until) }
+  latest
+}
+
+// A zone never grows with age, so waiting can't bring a pile back into one.
+pub proof fn zones_only_shrink(
+  spacing: Spacing,
+  source: Position,
+  point: Point,
+  now: Moment,
+  later: Moment,
+) {
+  require now <= later
+  claim if forbids(spacing, source, point, later) { forbids(spacing, source, point, now) }
+}
+
+// Once a pile has been found clear of active work, neither of the two can ever be in the other's
+// zone, whichever is poured first and whenever that is.
+pub proof fn claims_never_harm_each_other(
+  spacing: Spacing,
+  first: Position,
+  second: Position,
+  now: Moment,
+) {
+  require first.state.is_active() and not forbids(spacing, first, second.pile.center, now)
+  claim every state: State, time: Moment {
+    not forbids(spacing, Position { pile: first.pile, state }, second.pile.center, time)
+      and not forbids(spacing, Position { pile: second.pile, state }, first.pile.center, time)
+  }
+}

@@ -1,0 +1,43 @@
+import ./piles { Pile, Pour, Work }
+import ./spacing { Row }
+
+const noon = Moment.from_seconds(1_800_014_400)
+const origin = Point { x: 0, y: 0 }
+
+const table_of_two = Spacing {
+  rows: [Row { until_hours: 12, distance: 8 }, Row { until_hours: 48, distance: 3 }],
+}
+
+fn east(x: map.Coordinate, state: State) -> Position {
+  Position { pile: Pile { name: "P", center: Point { x, y: 0 } }, state }
+}
+
+fn poured(ended: Moment) -> State { :poured(Pour { rig: "a", ended }) }
+
+fn opens(others: [Position], now: Moment) -> Moment? {
+  opening(obstacles(table_of_two, others, origin, now), now)
+}
+
+test "planned piles are in nobody's way" { expect opens([east(1, :planned)], noon) == noon }
+
+test "active work is in the way however old it is" {
+  work = Work { rig: "a", since: noon }
+  state: State = each(State.claimed(work), State.bored(work))
+  expect opens([east(7.9, state)], noon + 24h * 36_500) is none
+  expect opens([east(8, state)], noon) == noon
+}
+
+test "the wait runs from the end of the pour, and ends on the dot" {
+  fresh = [east(5, poured(noon))]
+  expect opens(fresh, noon + 3h) == noon + 12h
+  expect obstacles(table_of_two, fresh, origin, noon + 12h - 1us).size == 1
+  expect obstacles(table_of_two, fresh, origin, noon + 12h).is_empty()
+}
+
+test "the opening is set by the pour that hardens last" {
+  expect opens([east(5, poured(noon)), east(-2, poured(noon - 30h))], noon) == noon + 18h
+}
+
+test "a clock that has been set back doesn't shorten a wait" {
+  expect opens([east(5, poured(noon))], noon - 100h) == noon + 12h
+}
