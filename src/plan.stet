@@ -1,0 +1,50 @@
+// What never changes on a site: its piles, its spacing table and its map squares.
+import json { Json }
+import ./map { Distance, Point, Square }
+import ./piles { Name, Pile }
+import ./spacing { Spacing }
+
+// What the engineer supplies.
+pub data Design { spacing: Spacing, piles: List<Pile> }
+pub Design is Json { is_saved = true }
+
+pub data RepeatedName { name: Name }
+pub data NoSuchPile { name: Name }
+
+pub type Plan {
+  pub readonly spacing: Spacing,
+  pub readonly piles: List<Pile>,
+  pub readonly side: Distance,                    // of a map square
+  pub readonly squares: Map<Square, List<Pile>>,  // only those that have a pile
+}
+  // No zone reaches past the next square.
+  claim every row in @spacing.rows { row.distance <= @side }
+
+  // Each pile is listed in its square.
+  claim every pile in @piles {
+    @squares.get(pile.center.square(@side)) is some(listed) and listed.has(pile)
+  }
+
+pub fn Plan.new(design: Design) -> Plan {
+  claim if succeeds {
+    result.piles == design.piles and result.spacing == design.spacing
+  }
+
+  side = design.spacing.widest()
+  var names = Set<Name>(), squares = Map<Square, List<Pile>>()
+  for pile in design.piles {
+    if names.has(pile.name) { fail RepeatedName { name: pile.name } }
+    names.add(pile.name)
+    squares.get_or_insert(pile.center.square(side), []).push(pile)
+  }
+
+  Plan { spacing: design.spacing, piles: design.piles, side, squares }
+}
+
+pub fn Plan.design(self) -> Design { Design { spacing: @spacing, piles: @piles } }
+
+pub fn Plan.pile(self, name: Name) -> Pile {
+  claim if succeeds { result.name == name and @piles.has(result) }
+
+  @piles.first_where(pile => pile.name == name) else fail NoSuchPile { name }
+}

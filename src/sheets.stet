@@ -1,0 +1,45 @@
+// Reads the engineer's two CSV files.
+import csv
+import ./map { Coordinate, Distance, Point }
+import ./piles { Name, Pile }
+import ./spacing { Hours, Row, Spacing }
+
+pub data BadSheet { reason: Text }
+
+data PileLine { name: Name, x: Coordinate, y: Coordinate }
+PileLine is csv.Csv
+
+data SpacingLine { until_hours: Hours, distance_m: Distance }
+SpacingLine is csv.Csv
+
+fn read_lines<T: csv.Csv + Owned>(text: Str) -> List<T> {
+  lines = csv.decode<T>(text, ',', csv.RecordOptions { trim_cells: true }) catch e {
+    fail BadSheet { reason: "{e}" }
+  }
+
+  if lines.is_empty() { fail BadSheet { reason: "it has no rows" } }
+  lines
+}
+
+pub fn read_piles(text: Str) -> List<Pile> {
+  read_lines<PileLine>(text)
+    .map(line => Pile { name: line.name, center: Point { x: line.x, y: line.y } })
+}
+
+// The rules would work with rows in any order. But a zone that grows with age is a slip in typing,
+// and the value that was meant may be the stricter one.
+pub fn read_spacing(text: Str) -> Spacing {
+  rows = read_lines<SpacingLine>(text)
+    .map(line => Row { until_hours: line.until_hours, distance: line.distance_m })
+  for i in 1..rows.size {
+    if rows[i].until_hours <= rows[i - 1].until_hours {
+      fail BadSheet { reason: "row {i + 1} has to have more hours than the row above it" }
+    }
+
+    if rows[i].distance > rows[i - 1].distance {
+      fail BadSheet { reason: "row {i + 1} can't have a wider distance than the row above it" }
+    }
+  }
+
+  Spacing { rows }
+}

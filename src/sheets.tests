@@ -1,0 +1,41 @@
+fn piles_problem(text: Str) -> Text {
+  _ = read_piles(text) catch e { return e.reason }
+  "none"
+}
+
+fn spacing_problem(rows: Str) -> Text {
+  _ = read_spacing("until_hours,distance_m\n{rows}") catch e { return e.reason }
+  "none"
+}
+
+test "a spreadsheet's export is read, whatever other columns it has" {
+  expect read_piles("\u{feff}y, name, depth, x\r\n5712345.6789, Pier 3/A, 40, -0.5\r\n")
+    == [Pile { name: "Pier 3/A", center: Point { x: -0.5, y: 5712345.6789 } }]
+}
+
+test "a pile list with a mistake is refused" {
+  expect piles_problem("name,x,y\n") == "it has no rows"
+  expect piles_problem("name,x\nA,1\n").contains("y")
+  expect piles_problem("name,x,y\nA,0,0\nB,1,\n").contains("line 3")
+  expect piles_problem("name,x,y\nA,1,5,2,5\n").contains("line 2")
+  expect piles_problem("name,x,y\nA,1000000000.1,0\n").contains("line 2")
+  expect piles_problem("name,x,y\nA,0.0000001,0\n").contains("line 2")
+  expect piles_problem("name,x,y\n,0,0\n").contains("blank")
+  expect piles_problem("name,x,y\n\"A\nB\",0,0\n").contains("control characters")
+}
+
+test "a table is read in hours and meters" {
+  expect read_spacing("until_hours,distance_m\n0,9\n1.5,9\n48,2.75\n").rows == [
+    Row { until_hours: 0, distance: 9 },
+    Row { until_hours: 1.5, distance: 9 },
+    Row { until_hours: 48, distance: 2.75 },
+  ]
+}
+
+test "a table with a mistake is refused" {
+  expect spacing_problem("") == "it has no rows"
+  expect spacing_problem("12,8\n12,3") == "row 2 has to have more hours than the row above it"
+  expect spacing_problem("12,3\n48,8") == "row 2 can't have a wider distance than the row above it"
+  expect spacing_problem("-1,8").contains("from 0 to a million")
+  expect spacing_problem("12,0").contains("above 0")
+}
