@@ -8,13 +8,14 @@ import system
 import ./plan { Plan, RepeatedName }
 import ./sheets { BadSheet }
 import ./site { Damaged, Site }
+import ./wording
 
 // Lets drilling crews claim piles, and keeps them clear of each other and of fresh concrete.
 data Options { site: cli.File, command: Command }
 
 type Command =
   | init(Init)  // make the site's folder from the engineer's two CSV files
-  | status      // list every pile
+  | status      // list every pile, with its zone or what it's waiting for
 
 data Init {
   piles: cli.File,    // has the columns name, x and y, in meters
@@ -51,12 +52,7 @@ fn init(folder: Path, options: Init) -> Answer {
 }
 
 fn status(site: Site) -> Answer {
-  var text = ""
-  for _, positions in site.read_squares() {
-    for position in positions { text.add("{position.pile.name} {position.state}\n") }
-  }
-
-  Answer { outcome: :done, text }
+  Answer { outcome: :done, text: wording.status_table(site.survey()) }
 }
 
 fn run(options: Options) -> Answer {

@@ -30,6 +30,13 @@ fn complains(exit_code: Int, message: Str) -> CommandResult {
   CommandResult { exit_code, stderr: "pileclaim: {message}\n" }
 }
 
+test "every pile of a new site is clear" with scenarios {
+  with_site(() => {
+    expect run_command("site status").stdout
+      == ["A", "B", "C", "D", "E"].map(name => "{name}  planned  clear\n").join("")
+  })
+}
+
 test "a site is never set up twice" with scenarios {
   with_site(() => {
     before = run_command("site status")

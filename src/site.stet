@@ -10,6 +10,7 @@ import system
 import ./map { Square }
 import ./piles { Pile, Position }
 import ./plan { Design, Plan }
+import ./survey { Survey }
 
 pub data Damaged { file: Text, reason: Text }
 
@@ -76,8 +77,8 @@ fn Site.read_square(self, square: Square, piles: [Pile]) -> List<Position> {
 
 // This takes no locks, so that a stuck command can't hide the site from everyone. Each square is
 // whole, since its file is replaced in one step, but any of them may be out of date at once.
-pub fn Site.read_squares(self) -> Map<Square, List<Position>> {
+pub fn Site.survey(self) -> Survey {
   var squares = Map<Square, List<Position>>()
   for square, piles in @plan.squares { squares[square] = @read_square(square, piles) }
-  squares
+  Survey { plan: @plan, squares, now: Clock.now() }
 }

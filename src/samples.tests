@@ -1,0 +1,31 @@
+// Small sites for the tests of the rules, with their piles on one line.
+import ./map { Coordinate, Point, Square }
+import ./piles { Name, Pile, Position, Pour, State, Work }
+import ./plan { Design, Plan }
+import ./spacing { Row, Spacing }
+import ./survey { Survey }
+
+pub const noon = Moment.from_seconds(1_800_014_400)  // 2027-01-15T12:00:00Z
+
+pub fn claimed(rig: Name) -> State { :claimed(Work { rig, since: noon }) }
+pub fn bored(rig: Name) -> State { :bored(Work { rig, since: noon }) }
+pub fn poured(rig: Name, ended: Moment) -> State { :poured(Pour { rig, ended }) }
+
+pub fn at(name: Name, x: Coordinate, state: State = :planned) -> Position {
+  Position { pile: Pile { name, center: Point { x, y: 0 } }, state }
+}
+
+// Looks at these piles at noon. Concrete needs 8 m for 12 hours, and 3 m until it's 48 hours old.
+pub fn with_survey(positions: [Position], look: fn(Survey)) {
+  spacing = Spacing {
+    rows: [Row { until_hours: 12, distance: 8 }, Row { until_hours: 48, distance: 3 }],
+  }
+
+  plan = Plan(Design { spacing, piles: positions.map(position => position.pile) })
+  var squares = Map<Square, List<Position>>()
+  for position in positions {
+    squares.get_or_insert(position.pile.center.square(plan.side), []).push(position)
+  }
+
+  look(Survey { plan, squares, now: noon })
+}

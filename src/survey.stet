@@ -1,0 +1,36 @@
+// A look at the whole site at one moment. It's taken without locks, so it can advise a crew or
+// turn one away, but never grants a claim.
+import ./map { Square }
+import ./piles { Pile, Position }
+import ./plan { Plan }
+import ./zones { Obstacle }
+
+pub data Survey { plan: read Plan, squares: Map<Square, List<Position>>, now: Moment }
+
+// In the order of the engineer's list.
+pub fn Survey.positions(self) -> List<Position> {
+  var by_name = Map<Text, Position>()
+  for _, positions in @squares {
+    for position in positions { by_name[position.pile.name] = position }
+  }
+
+  @plan.piles.map(pile => by_name.get(pile.name) else panic("every square was read"))
+}
+
+// The other piles that are near enough to block this one, or to be blocked by it.
+fn Survey.neighbors(self, pile: Pile) -> List<Position> {
+  var found = List<Position>()
+  for square in pile.center.squares_around(@plan.side) {
+    for other in @squares.get(square) else continue {
+      if other.pile.center.is_closer(pile.center, @plan.side) and other.pile != pile {
+        found.push(other)
+      }
+    }
+  }
+
+  found
+}
+
+pub fn Survey.obstacles(self, pile: Pile) -> List<Obstacle> {
+  zones.obstacles(@plan.spacing, @neighbors(pile), pile.center, @now)
+}
