@@ -5,30 +5,46 @@ import cli
 import error
 import io
 import system
-import ./plan { Plan, RepeatedName }
+import ./claims
+import ./piles { Name }
+import ./plan { NoSuchPile, Plan, RepeatedName }
 import ./sheets { BadSheet }
-import ./site { Damaged, Site }
+import ./site { Busy, Damaged, Site }
 import ./wording
 
 // Lets drilling crews claim piles, and keeps them clear of each other and of fresh concrete.
-data Options { site: cli.File, command: Command }
+data Options {
+  site: cli.File,
+  wait: Patience = 10s,  // how long to wait for each lock that another command holds
+  command: Command,
+}
+
+type Patience = Duration where it >= 0s, "can't be negative"
 
 type Command =
-  | init(Init)  // make the site's folder from the engineer's two CSV files
-  | status      // list every pile, with its zone or what it's waiting for
+  | init(Init)                // make the site's folder from the engineer's two CSV files
+  | claim(pile: Name, Claim)  // ask for a pile to bore
+  | status                    // list every pile, with its zone or what it's waiting for
 
 data Init {
   piles: cli.File,    // has the columns name, x and y, in meters
   spacing: cli.File,  // has the columns until_hours and distance_m
 }
 
+data Claim {
+  rig: Name,  // who is asking
+}
+
 Options is cli.Cli { site as "SITE", command as "COMMAND" }
 Init is cli.Cli
+Claim is cli.Cli { rig as "--rig NAME" }
 
 table Outcome | exit_code: u8 {
   done        | 0
+  refused     | 1
   bad_input   | 2
   site_failed | 3
+  busy        | 4
 }
 
 data Answer { outcome: Outcome, text: Text }
@@ -51,6 +67,12 @@ fn init(folder: Path, options: Init) -> Answer {
   Answer { outcome: :done, text: "set up {piles.size.with_noun("pile", "piles")} in {squares}\n" }
 }
 
+fn claim_pile(site: Site, name: Name, options: Claim) -> Answer {
+  reply = claims.request(site, options.rig, site.plan.pile(name))
+  outcome: Outcome = if reply.may_drill() { :done } else { :refused }
+  Answer { outcome, text: wording.reply_text(reply, options.rig) }
+}
+
 fn status(site: Site) -> Answer {
   Answer { outcome: :done, text: wording.status_table(site.survey()) }
 }
@@ -59,7 +81,8 @@ fn run(options: Options) -> Answer {
   folder = options.site.path()
   match options.command {
     :init(sheets) => init(folder, sheets)
-    :status => status(Site.open(folder))
+    :claim(pile, request) => claim_pile(Site.open(folder, options.wait), pile, request)
+    :status => status(Site.open(folder, options.wait))
   }
 }
 
@@ -72,6 +95,8 @@ fn main() -> u8 {
   answer = run(options) catch failure {
     return match failure {
       BadInput(bad) => complain(:bad_input, bad.message)
+      NoSuchPile(pile) => complain(:bad_input, "there's no pile named {pile.name}")
+      Busy(busy) => complain(:busy, "another command is holding {busy.lock}, so try again")
       Damaged(damage) => complain(:site_failed, "{damage.file} is damaged: {damage.reason}")
       io.Error(e) => complain(:site_failed, e.unquoted())
       error.Error(e) => complain(:site_failed, "can't make {options.site.text()}: {e}")

@@ -1,6 +1,6 @@
 // These tests run the real main on a simulated machine.
 import server/scenarios {
-  CommandResult, check_all_or_nothing, check_concurrent, read_file, remove_file, run_command,
+  CommandResult, check_all_or_nothing, check_concurrent, read_file, remove_file, run_command, wait,
   write_file,
 }
 
@@ -22,12 +22,19 @@ fn with_site(scene: fn()) {
   })
 }
 
-fn says(lines: Str, exit_code: Int = 0) -> CommandResult {
-  CommandResult { exit_code, stdout: "{lines}\n" }
+fn says(text: Str) -> CommandResult { CommandResult { stdout: "{text}\n" } }
+
+fn refuses(lines: [Text]) -> CommandResult {
+  CommandResult { exit_code: 1, stdout: "{lines.join("\n")}\n" }
 }
 
 fn complains(exit_code: Int, message: Str) -> CommandResult {
   CommandResult { exit_code, stderr: "pileclaim: {message}\n" }
+}
+
+// The first command is paused for longer than the second waits for a lock, so that one may give up.
+fn check_together(first: Str, second: Str) {
+  check_concurrent(first, second, reads: ["site status"], busy: ["try again"])
 }
 
 test "every pile of a new site is clear" with scenarios {
@@ -73,4 +80,51 @@ test "a damaged square is never taken for clear ground" with scenarios {
     remove_file(file)
     expect run_command("site status") == complains(3, "{file}: no such file or folder")
   })
+}
+
+test "a claim keeps others out across an edge and a corner, however long it's left" with scenarios {
+  with_site(() => {
+    expect run_command("site claim B --rig red") == says("claimed B for red at x 7 m, y 7 m")
+    wait(24h * 365)
+    for pile in ["A", "C", "D"] {
+      expect run_command("site claim {pile} --rig blue") == refuses([
+        "no claim: no opening is known, since {pile} is waiting for active work",
+        "  B is in the way until it's reported: claimed by red",
+      ])
+    }
+
+    expect run_command("site claim B --rig blue") == refuses(["no claim: B is claimed by red"])
+    expect run_command("site claim E --rig blue") == says("claimed E for blue at x 40 m, y 7 m")
+  })
+}
+
+test "a rig that asks again gets the claim that it has, and no other" with scenarios {
+  with_site(() => {
+    expect run_command("site claim A --rig red").exit_code == 0
+    expect run_command("site claim A --rig red") == says(
+      "claimed A for red at x 1 m, y 7 m\n  red held it already, and gets no other until it reports on it"
+    )
+    expect run_command("site claim E --rig red")
+      == refuses(["no claim: red has to report on A first"])
+    expect run_command("site claim Z --rig red") == complains(2, "there's no pile named Z")
+  })
+}
+
+test "nothing is claimed while a square's lock file is missing" with scenarios {
+  with_site(() => {
+    remove_file("site/locks/1_1")
+    expect run_command("site claim B --rig red")
+      == complains(3, "site/locks/1_1: no such file or folder")
+  })
+}
+
+test "two claims at once act as if one came after the other" with scenarios {
+  second = each("B --rig blue", "D --rig blue", "E --rig blue", "B --rig red", "E --rig red")
+  with_site(() => {
+    check_together("site claim B --rig red", "site claim {second}")
+  })
+}
+
+test "whatever fails, a claim is made whole or not at all" with scenarios {
+  with_site(() => check_all_or_nothing("site claim B --rig red", reads: ["site status"]))
 }

@@ -3,18 +3,27 @@
 //     plan.json            the piles and the spacing table, which never change
 //     squares/C_R.json     the state of each pile in one map square
 //     locks/C_R            an empty file, whose flock is that square's lock
+//     locks/rig-HASH       the same for one rig's requests
+//
+// A lock lasts only as long as a command, and the kernel drops it if the command dies. A claim is
+// a record in a square's file, so it outlasts any crash.
+import codec
 import file_trees
 import io
 import json { Json }
+import sha256
 import system
-import ./map { Square }
-import ./piles { Pile, Position }
+import ./map { Square, are_closer }
+import ./piles { Name, Pile, Position, State, Work }
 import ./plan { Design, Plan }
+import ./spacing { Spacing }
 import ./survey { Survey }
+import ./zones { Obstacle, forbids }
 
 pub data Damaged { file: Text, reason: Text }
+pub data Busy { lock: Text }
 
-pub type Site { folder: Path, pub readonly plan: Plan }
+pub type Site { folder: Path, patience: Duration, pub readonly plan: Plan }
 
 data SquareFile { positions: List<Position> }
 SquareFile is Json { is_saved = true }
@@ -43,7 +52,8 @@ pub fn create(folder: Path, plan: Plan) {
   })
 }
 
-pub fn Site.open(folder: Path) -> Site {
+// `patience` is how long to wait for each lock.
+pub fn Site.open(folder: Path, patience: Duration) -> Site {
   path: Path = "{folder}/plan.json"
   saved = io.read(path)
   design = json.decode_saved<Design>(saved) catch e {
@@ -54,7 +64,7 @@ pub fn Site.open(folder: Path) -> Site {
     fail Damaged { file: path.display(), reason: "it lists {e.name} twice" }
   }
 
-  Site { folder, plan }
+  Site { folder, patience, plan }
 }
 
 fn Site.square_path(self, square: Square) -> Path { "{@folder}/squares/{file_name(square)}.json" }
@@ -81,4 +91,126 @@ pub fn Site.survey(self) -> Survey {
   var squares = Map<Square, List<Position>>()
   for square, piles in @plan.squares { squares[square] = @read_square(square, piles) }
   Survey { plan: @plan, squares, now: Clock.now() }
+}
+
+// Files are locked, and not folders, since a folder's lock doesn't reach other machines on NFS.
+fn Site.lock(self, name: Str, create: Bool) -> io.File {
+  file = io.open_to_write("{@folder}/locks/{name}", create: create, durable: false)
+  file.lock(@patience) catch io.Error { reason: :busy, .. } { fail Busy { lock: file.name } }
+  file
+}
+
+// Keeps out the rig's other requests until the result is dropped. Take it before any square's lock.
+pub fn Site.lock_rig(self, rig: Name) -> io.File {
+  @lock("rig-{codec.hex(sha256.sha256(rig))}", create: true)
+}
+
+// A lock file that has gone isn't made again, because someone may still hold the old one.
+fn Site.lock_square(self, square: Square) -> io.File { @lock(file_name(square), create: false) }
+
+// The map squares around one pile, as they were read under locks that are held until this is
+// dropped. It's the only way to change a pile's state.
+pub type Area {
+  locks: List<io.File>,
+  path: Path,  // the file of the pile's own square
+  own_square: List<Position>,
+  pub readonly spacing: Spacing,
+  pub readonly position: Position,
+  pub readonly neighbors: List<Position>,
+  pub readonly now: Moment,
+}
+
+pub fn Site.lock_area(self, pile: Pile) -> Area {
+  claim before Site.read_square(_, wanted, _) { Site.lock_square(square: wanted) returned _ }
+  claim if succeeds {
+    result.position.pile == pile and result.spacing == @plan.spacing
+  }
+
+  // No pile that any row of the table reaches is left out, whichever square it's in.
+  claim if succeeds {
+    every other in @plan.piles, row in @plan.spacing.rows {
+      if other != pile and are_closer(other.center, pile.center, row.distance) {
+        result.neighbors.any(neighbor => neighbor.pile == other)
+      }
+    }
+  }
+
+  var locks = List<io.File>(), positions = List<Position>()
+  around = pile.center.squares_around(@plan.side)
+  for at, square in around {
+    invariant every other in @plan.piles {
+      if around[..at].has(other.center.square(@plan.side)) {
+        positions.any(position => position.pile == other)
+      }
+    }
+
+    piles = @plan.squares.get(square) else continue
+    locks.push(@lock_square(square))
+    positions.append(@read_square(square, piles))
+  }
+
+  // A command may have been killed between replacing a file and syncing the folder. Nothing may be
+  // built on that change while a power cut could still undo it.
+  io.sync("{@folder}/squares")
+
+  home = pile.center.square(@plan.side)
+  Area {
+    locks,
+    path: @square_path(home),
+    own_square: positions.filter(other => other.pile.center.square(@plan.side) == home),
+    spacing: @plan.spacing,
+    position: positions.first_where(other => other.pile == pile)
+      else panic("the pile is from the plan"),
+    neighbors: positions.filter(other => other.pile != pile),
+    now: Clock.now(),
+  }
+}
+
+pub fn Area.obstacles(self) -> List<Obstacle> {
+  zones.obstacles(@spacing, @neighbors, @position.pile.center, @now)
+}
+
+spec fn Area.is_free(self) -> Bool {
+  @position.state is :planned
+    and every other in @neighbors { not forbids(@spacing, other, @position.pile.center, @now) }
+}
+
+// Every change is one pile's, so it replaces one file, and a crash can't leave half of it.
+fn Area.save(self, state: State) {
+  // A new claim is only ever saved on a planned pile that's outside every zone.
+  proved require if state is :claimed(_) and state != @position.state { @is_free() }
+
+  positions = @own_square.map(other => {
+    if other.pile == @position.pile { Position { pile: other.pile, state } } else { other }
+  })
+
+  io.save(@path, file_text(SquareFile { positions }))
+}
+
+pub type Verdict =
+  | granted
+  | still_held(in_the_way: List<Obstacle>)  // by the rig that asked
+  | taken
+  | blocked(in_the_way: List<Obstacle>)
+
+// This uses up the Area, whose records are out of date once it has saved.
+pub fn Area.claim_for(take self, rig: Name) -> Verdict {
+  claim if succeeds { (result is :granted) == (old self).is_free() }
+  claim if succeeds and result is :granted | :still_held(_) {
+    any Area.save(_, state) returned _ { state is :claimed(work) and work.rig == rig }
+  }
+
+  in_the_way = @obstacles()
+  match @position.state {
+    :planned => {
+      if not in_the_way.is_empty() { return :blocked(in_the_way) }
+      @save(:claimed(Work { rig, since: @now.round_down(1s) }))
+      :granted
+    }
+    :claimed(work) if work.rig == rig => {
+      @save(@position.state)  // The run that made the claim may have failed to sync it.
+      :still_held(in_the_way)
+    }
+    :claimed(_) | :bored(_) | :poured(_) => :taken
+  }
 }

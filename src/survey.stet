@@ -1,7 +1,7 @@
 // A look at the whole site at one moment. It's taken without locks, so it can advise a crew or
 // turn one away, but never grants a claim.
 import ./map { Square }
-import ./piles { Pile, Position }
+import ./piles { Name, Pile, Position }
 import ./plan { Plan }
 import ./zones { Obstacle }
 
@@ -33,4 +33,15 @@ fn Survey.neighbors(self, pile: Pile) -> List<Position> {
 
 pub fn Survey.obstacles(self, pile: Pile) -> List<Obstacle> {
   zones.obstacles(@plan.spacing, @neighbors(pile), pile.center, @now)
+}
+
+// The pile that this rig has claimed and not yet reported on.
+pub fn Survey.held_by(self, rig: Name) -> Pile? {
+  for _, positions in @squares {
+    for position in positions {
+      if position.state is :claimed(work) and work.rig == rig { return position.pile }
+    }
+  }
+
+  none
 }

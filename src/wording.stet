@@ -1,8 +1,9 @@
 // The words that a crew reads.
 import time
 import unicode
+import ./claims { Reply }
 import ./map { Meters }
-import ./piles { Position, State }
+import ./piles { Name, Pile, Position, State }
 import ./spacing { Spacing }
 import ./survey { Survey }
 import ./zones { Obstacle }
@@ -55,4 +56,45 @@ pub fn status_table(survey: Survey) -> Text {
   })
 
   unicode.format_table(rows, [])
+}
+
+fn obstacle_lines(in_the_way: [Obstacle]) -> Text {
+  in_the_way
+    .sorted_by(found => found.source.pile.name[..])
+    .map(found => {
+      end = if found.until is some(until) {
+        "until {time_text(until)}"
+      } else {
+        "until it's reported"
+      }
+
+      "  {found.source.pile.name} is in the way {end}: {state_text(found.source.state)}\n"
+    })
+    .join("")
+}
+
+fn claim_line(pile: Pile, rig: Name) -> Text {
+  place = "x {meters_text(pile.center.x)}, y {meters_text(pile.center.y)}"
+  "claimed {pile.name} for {rig} at {place}\n"
+}
+
+pub fn reply_text(reply: Reply, rig: Name) -> Text {
+  match reply {
+    :granted(pile) => claim_line(pile, rig)
+    :granted_before(pile) =>
+      "{claim_line(pile, rig)}  {rig} held it already, and gets no other until it reports on it\n"
+    :endangered(pile, in_the_way) =>
+      "stop: {rig} holds {pile.name}, but it's no longer clear\n{obstacle_lines(in_the_way)}"
+    :holds_another(pile) => "no claim: {rig} has to report on {pile.name} first\n"
+    :taken(position) => "no claim: {position.pile.name} is {state_text(position.state)}\n"
+    :blocked(pile, in_the_way, opening) => {
+      headline = if opening is some(time) {
+        "the earliest known opening is {pile.name} at {time_text(time)}"
+      } else {
+        "no opening is known, since {pile.name} is waiting for active work"
+      }
+
+      "no claim: {headline}\n{obstacle_lines(in_the_way)}"
+    }
+  }
 }
