@@ -25,5 +25,13 @@ pub State is Json { tag = :member("is") }
 
 pub fn State.is_active(self) -> Bool { self is :claimed(_) | :bored(_) }
 
+pub fn State.rig(self) -> Name? {
+  match self {
+    :planned => none
+    :claimed(work) | :bored(work) => work.rig
+    :poured(pour) => pour.rig
+  }
+}
+
 pub data Position { pile: Pile, state: State }
 pub Position is Json

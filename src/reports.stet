@@ -1,0 +1,81 @@
+// What a crew may report about a pile, and the state that follows.
+import ./piles { Name, Pour, State, Work }
+
+pub type Finding =
+  | bored
+  | poured(ended: Moment?)  // With no time, the pour has just ended.
+  | untouched
+
+// `is_unclaimed` says that the work was done without a claim, or before it. Such work has to be
+// recorded to be protected, but the crew has to say so, since a wrong name or date looks the same.
+pub data Report { rig: Name, finding: Finding, is_unclaimed: Bool = false }
+
+pub type Refusal =
+  | not_claimed
+  | other_rig
+  | goes_backward
+  | ends_in_future
+  | ends_before_start(since: Moment)
+  | shortens_wait
+
+// Whether a pile may go from one state to the other by any command at all.
+pub spec fn keeps_ground_safe(was: State, next: State) -> Bool {
+  match was {
+    :planned | :claimed(_) => true
+    :bored(_) => next is :bored(_) | :poured(_)
+    :poured(pour) => next is :poured(later) and later.ended >= pour.ended
+  }
+}
+
+// A report that's sent again changes nothing, so a crew can repeat one whose answer it never saw.
+pub fn apply(state: State, report: Report, now: Moment) -> State {
+  claim if succeeds {
+    keeps_ground_safe(state, result) and result is not :claimed(_)
+  }
+
+  claim if state.rig() is some(rig) and rig != report.rig { fails }
+  claim if succeeds { (result is :planned) == (report.finding is :untouched) }
+
+  // A pour ends when the crew says, or else when it's first reported, and never in the future.
+  claim if succeeds and report.finding is :poured(ended) {
+    result is :poured(pour)
+      and if ended is some(time) {
+        pour.ended == time and time <= now
+      } else {
+        if state is :poured(_) { result == state } else { pour.ended == now }
+      }
+  }
+
+  if state.rig() is some(rig) and rig != report.rig { fail Refusal.other_rig }
+  if state is :planned and report.finding is not :untouched and not report.is_unclaimed {
+    fail Refusal.not_claimed
+  }
+
+  match report.finding {
+    :untouched => match state {
+      :planned | :claimed(_) => :planned
+      :bored(_) | :poured(_) => fail Refusal.goes_backward
+    }
+    :bored => match state {
+      :planned => :bored(Work { rig: report.rig, since: now.round_down(1s) })
+      :claimed(work) | :bored(work) => :bored(work)
+      :poured(_) => fail Refusal.goes_backward
+    }
+    :poured(ended) => :poured(Pour { rig: report.rig, ended: pour_end(state, report, ended, now) })
+  }
+}
+
+fn pour_end(state: State, report: Report, stated: Moment?, now: Moment) -> Moment {
+  if stated is none and state is :poured(pour) { return pour.ended }
+  ended = stated else now
+  if ended > now { fail Refusal.ends_in_future }
+  match state {
+    :planned => {}
+    :claimed(work) | :bored(work) => if ended < work.since and not report.is_unclaimed {
+      fail Refusal.ends_before_start(work.since)
+    }
+    :poured(pour) => if ended < pour.ended { fail Refusal.shortens_wait }
+  }
+
+  ended
+}

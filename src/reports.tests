@@ -1,0 +1,63 @@
+import ./samples { bored, claimed, noon, poured }
+
+const evening = noon + 6h
+
+fn by_red(state: State, finding: Finding) -> State {
+  apply(state, Report { rig: "red", finding }, evening)
+}
+
+fn without_claim(state: State, finding: Finding) -> State {
+  apply(state, Report { rig: "red", finding, is_unclaimed: true }, evening)
+}
+
+test "a claim ends in a hole, a pour or untouched ground" {
+  expect by_red(claimed("red"), :bored) == bored("red")
+  expect by_red(claimed("red"), :poured(none)) == poured("red", evening)
+  expect by_red(bored("red"), :poured(noon + 1h)) == poured("red", noon + 1h)
+  expect by_red(claimed("red"), :untouched) == :planned
+}
+
+test "a hole or a pour can't be taken back" {
+  expect by_red(bored("red"), :untouched) fails :goes_backward
+  expect by_red(poured("red", noon), each(Finding.untouched, Finding.bored)) fails :goes_backward
+}
+
+test "a rig can't report on another's pile" {
+  state = each(claimed("blue"), bored("blue"), poured("blue", noon))
+  finding = each(Finding.untouched, Finding.bored, Finding.poured(none))
+  expect by_red(state, finding) fails :other_rig
+  expect without_claim(state, finding) fails :other_rig
+}
+
+test "a pour ends between its claim and now" {
+  expect by_red(bored("red"), :poured(evening + 1us)) fails :ends_in_future
+  expect by_red(bored("red"), :poured(noon - 1us)) fails Refusal.ends_before_start(_)
+  expect by_red(bored("red"), :poured(noon)) == poured("red", noon)
+}
+
+test "a clock that has been set back can't date a pour before its claim" {
+  report = Report { rig: "red", finding: :poured(none) }
+  expect apply(bored("red"), report, noon - 24h) fails Refusal.ends_before_start(_)
+}
+
+test "a pour's end can only be corrected to a later one" {
+  state = poured("red", noon + 1h)
+  expect by_red(state, :poured(noon + 2h)) == poured("red", noon + 2h)
+  expect by_red(state, :poured(noon)) fails :shortens_wait
+  expect without_claim(state, :poured(noon)) fails :shortens_wait
+}
+
+test "work without a claim is recorded only if the crew says that's what it was" {
+  expect by_red(:planned, each(Finding.bored, Finding.poured(none))) fails :not_claimed
+  expect without_claim(:planned, :bored) == :bored(Work { rig: "red", since: evening })
+  expect without_claim(:planned, :poured(noon - 99h)) == poured("red", noon - 99h)
+  expect without_claim(claimed("red"), :poured(noon - 1h)) == poured("red", noon - 1h)
+}
+
+test "a report that's repeated later changes nothing" {
+  state = each(State.planned, claimed("red"), bored("red"), poured("red", noon))
+  finding = each(Finding.untouched, Finding.bored, Finding.poured(none), Finding.poured(noon + 1h))
+  report = Report { rig: "red", finding, is_unclaimed: each(false, true) }
+  once = apply(state, report, evening) catch _ { return }
+  expect apply(once, report, evening + 1h) == once
+}
