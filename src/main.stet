@@ -8,8 +8,9 @@ import system
 import ./claims
 import ./piles { Name }
 import ./plan { NoSuchPile, Plan, RepeatedName }
+import ./reports { Report }
 import ./sheets { BadSheet }
-import ./site { Busy, Damaged, Site }
+import ./site { Busy, Damaged, Refused, Site }
 import ./wording
 
 // Lets drilling crews claim piles, and keeps them clear of each other and of fresh concrete.
@@ -22,9 +23,12 @@ data Options {
 type Patience = Duration where it >= 0s, "can't be negative"
 
 type Command =
-  | init(Init)                // make the site's folder from the engineer's two CSV files
-  | claim(pile: Name, Claim)  // ask for a pile to bore
-  | status                    // list every pile, with its zone or what it's waiting for
+  | init(Init)                        // make the site's folder from the engineer's two CSV files
+  | claim(pile: Name, Claim)          // ask for a pile to bore
+  | bored(pile: Name, Bored)          // report that the hole has been started
+  | poured(pile: Name, Poured)        // report that the pour has ended
+  | untouched(pile: Name, Untouched)  // give up a claim on ground that wasn't drilled
+  | status                            // list every pile, with its zone or what it's waiting for
 
 data Init {
   piles: cli.File,    // has the columns name, x and y, in meters
@@ -35,9 +39,27 @@ data Claim {
   rig: Name,  // who is asking
 }
 
+data Bored {
+  rig: Name,        // who is reporting
+  unclaimed: Bool,  // the work was done without a claim
+}
+
+data Poured {
+  rig: Name,        // who is reporting
+  ended: Moment?,   // when the pour ended, if that wasn't just now
+  unclaimed: Bool,  // the work was done without a claim, or before it
+}
+
+data Untouched {
+  rig: Name,  // who is reporting
+}
+
 Options is cli.Cli { site as "SITE", command as "COMMAND" }
 Init is cli.Cli
 Claim is cli.Cli { rig as "--rig NAME" }
+Bored is cli.Cli { rig as "--rig NAME" }
+Poured is cli.Cli { rig as "--rig NAME" }
+Untouched is cli.Cli { rig as "--rig NAME" }
 
 table Outcome | exit_code: u8 {
   done        | 0
@@ -73,16 +95,33 @@ fn claim_pile(site: Site, name: Name, options: Claim) -> Answer {
   Answer { outcome, text: wording.reply_text(reply, options.rig) }
 }
 
+fn record(site: Site, name: Name, report: Report) -> Answer {
+  receipt = site.lock_area(site.plan.pile(name)).record(report) catch Refused(refused) {
+    return Answer { outcome: :refused, text: wording.refusal_text(refused) }
+  }
+
+  Answer { outcome: :done, text: wording.receipt_text(receipt) }
+}
+
 fn status(site: Site) -> Answer {
   Answer { outcome: :done, text: wording.status_table(site.survey()) }
 }
 
+fn Options.open_site(self) -> Site { Site.open(@site.path(), @wait) }
+
 fn run(options: Options) -> Answer {
-  folder = options.site.path()
   match options.command {
-    :init(sheets) => init(folder, sheets)
-    :claim(pile, request) => claim_pile(Site.open(folder, options.wait), pile, request)
-    :status => status(Site.open(folder, options.wait))
+    :init(sheets) => init(options.site.path(), sheets)
+    :claim(pile, request) => claim_pile(options.open_site(), pile, request)
+    :bored(pile, Bored { rig, unclaimed }) =>
+      record(options.open_site(), pile, Report { rig, finding: :bored, is_unclaimed: unclaimed })
+    :poured(pile, Poured { rig, ended, unclaimed }) => {
+      report = Report { rig, finding: :poured(ended), is_unclaimed: unclaimed }
+      record(options.open_site(), pile, report)
+    }
+    :untouched(pile, Untouched { rig }) =>
+      record(options.open_site(), pile, Report { rig, finding: :untouched })
+    :status => status(options.open_site())
   }
 }
 

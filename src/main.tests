@@ -1,8 +1,9 @@
 // These tests run the real main on a simulated machine.
 import server/scenarios {
-  CommandResult, check_all_or_nothing, check_concurrent, read_file, remove_file, run_command, wait,
-  write_file,
+  CommandResult, check_all_or_nothing, check_concurrent, main_host, move_clock, read_file,
+  remove_file, run_command, wait, write_file,
 }
+import ./samples { noon }
 
 // The squares are 8 m wide. A and B are in one, C is over its east edge, D is over its corner, and
 // E is too far away to matter.
@@ -10,9 +11,16 @@ const pile_list = "name,x,y\nA,1,7\nB,7,7\nC,9,7\nD,10,11\nE,40,7\n"
 const spacing_table = "until_hours,distance_m\n12,8\n48,3\n"
 const init_command = "site init --piles piles.csv --spacing spacing.csv"
 
+fn set_clock(time: Moment) {
+  move_clock(time - main_host().run_function(() => Clock.now()))
+}
+
 fn with_sheets(scene: fn()) {
   files: [(Str, [u8])] = [("piles.csv", pile_list), ("spacing.csv", spacing_table)]
-  scenarios.run(main, autostart: false, files: files, scene)
+  scenarios.run(main, autostart: false, files: files, () => {
+    set_clock(noon)
+    scene()
+  })
 }
 
 fn with_site(scene: fn()) {
@@ -30,6 +38,10 @@ fn refuses(lines: [Text]) -> CommandResult {
 
 fn complains(exit_code: Int, message: Str) -> CommandResult {
   CommandResult { exit_code, stderr: "pileclaim: {message}\n" }
+}
+
+fn run_all(commands: [Text]) {
+  for command in commands { expect run_command("site {command}").exit_code == 0 }
 }
 
 // The first command is paused for longer than the second waits for a lock, so that one may give up.
@@ -127,4 +139,106 @@ test "two claims at once act as if one came after the other" with scenarios {
 
 test "whatever fails, a claim is made whole or not at all" with scenarios {
   with_site(() => check_all_or_nothing("site claim B --rig red", reads: ["site status"]))
+}
+
+test "a pour's zone outlasts its claim, and shrinks from the recorded end" with scenarios {
+  with_site(() => {
+    run_all(["claim B --rig red"])
+    expect run_command("site bored B --rig red") == says("recorded: B is bored by red")
+    set_clock(noon + 5h)
+    expect run_command("site poured B --rig red --ended 2027-01-15T15:00:00+01:00")
+      == says("recorded: B is poured by red, ended 2027-01-15T14:00:00Z")
+
+    set_clock(noon + 14h - 1s)
+    expect run_command("site claim A --rig red") == refuses([
+      "no claim: the earliest known opening is A at 2027-01-16T02:00:00Z",
+      "  B is in the way until 2027-01-16T02:00:00Z: poured by red, ended 2027-01-15T14:00:00Z",
+    ])
+
+    set_clock(noon + 14h)
+    run_all(["claim A --rig red"])
+    expect run_command("site claim C --rig blue").stdout.contains("C at 2027-01-17T14:00:00Z")
+    set_clock(noon + 50h)
+    run_all(["claim C --rig blue"])
+  })
+}
+
+test "only untouched ground is freed, and only by its own rig" with scenarios {
+  with_site(() => {
+    run_all(["claim B --rig red"])
+    expect run_command("site untouched B --rig blue")
+      == refuses(["not recorded: B is claimed by red. Only that rig can report on it"])
+    expect run_command("site untouched B --rig red") == says("recorded: B is planned")
+
+    run_all(["claim C --rig red", "bored C --rig red", "claim E --rig red"])
+    expect run_command("site untouched C --rig red")
+      == refuses(["not recorded: C is bored by red. That can't be taken back"])
+    expect run_command("site claim B --rig blue").stdout.contains("C is in the way until it's")
+  })
+}
+
+test "work without a claim is recorded, and the crews near it are warned" with scenarios {
+  with_site(() => {
+    run_all(["claim B --rig red"])
+    expect run_command("site bored C --rig blue").stdout.contains("Add --unclaimed")
+    expect run_command("site bored C --rig blue --unclaimed").stdout.lines() == [
+      "recorded: C is bored by blue",
+      "warning: C isn't clear",
+      "  B is in the way until it's reported: claimed by red",
+      "warning: B is claimed by red, and is too near C. Tell that crew",
+    ]
+
+    expect run_command("site claim B --rig red") == refuses([
+      "stop: red holds B, but it's no longer clear",
+      "  C is in the way until it's reported: bored by blue",
+    ])
+  })
+}
+
+test "a corrected pour warns of a claim that it now reaches" with scenarios {
+  with_site(() => {
+    run_all(["poured B --rig red --unclaimed --ended 2027-01-14T12:00:00Z", "claim A --rig blue"])
+    expect run_command("site poured B --rig red --ended 2027-01-15T09:00:00Z").stdout.lines() == [
+      "recorded: B is poured by red, ended 2027-01-15T09:00:00Z",
+      "warning: A is claimed by blue, and is too near B. Tell that crew",
+    ]
+  })
+}
+
+table ReportOnB | command: Str {
+  bored         | "site bored B --rig red"
+  poured        | "site poured B --rig red --ended 2027-01-15T13:00:00Z"
+  untouched     | "site untouched B --rig red"
+}
+
+fn with_claim_on_b(scene: fn()) {
+  with_site(() => {
+    run_all(["claim B --rig red"])
+    set_clock(noon + 20h)
+    scene()
+  })
+}
+
+test "whatever fails, a report is recorded whole or not at all" with scenarios {
+  report = each(ReportOnB.all)
+  with_claim_on_b(() => check_all_or_nothing(report.command, reads: ["site status"]))
+}
+
+test "a report and a neighbor's claim act as if one came after the other" with scenarios {
+  report = each(ReportOnB.all)
+  request = "site claim {each("A", "D")} --rig blue"
+  with_claim_on_b(() => {
+    if each(false, true) {
+      check_together(report.command, request)
+    } else {
+      check_together(request, report.command)
+    }
+  })
+}
+
+test "two reports in one square are both kept" with scenarios {
+  with_claim_on_b(() => {
+    other = "site poured A --rig blue --unclaimed --ended 2027-01-01T00:00:00Z"
+    check_together(each(ReportOnB.all).command, other)
+  })
 }

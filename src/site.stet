@@ -16,6 +16,7 @@ import system
 import ./map { Square, are_closer }
 import ./piles { Name, Pile, Position, State, Work }
 import ./plan { Design, Plan }
+import ./reports { Refusal, Report, keeps_ground_safe }
 import ./spacing { Spacing }
 import ./survey { Survey }
 import ./zones { Obstacle, forbids }
@@ -179,6 +180,7 @@ spec fn Area.is_free(self) -> Bool {
 fn Area.save(self, state: State) {
   // A new claim is only ever saved on a planned pile that's outside every zone.
   proved require if state is :claimed(_) and state != @position.state { @is_free() }
+  proved require keeps_ground_safe(@position.state, state)
 
   positions = @own_square.map(other => {
     if other.pile == @position.pile { Position { pile: other.pile, state } } else { other }
@@ -212,5 +214,36 @@ pub fn Area.claim_for(take self, rig: Name) -> Verdict {
       :still_held(in_the_way)
     }
     :claimed(_) | :bored(_) | :poured(_) => :taken
+  }
+}
+
+pub data Refused { position: Position, reason: Refusal }
+
+// Work without a claim, or a pour that ended later than was thought, can leave active work inside a
+// zone. `in_the_way` is about the pile's own work, and `endangered` about that of its neighbors.
+pub data Receipt { position: Position, in_the_way: List<Obstacle>, endangered: List<Position> }
+
+// This saves even if nothing has changed, since an earlier try may have failed to sync.
+pub fn Area.record(take self, report: Report) -> Receipt {
+  claim if succeeds { Area.save(state: result.position.state) returned _ }
+  claim before Area.save(area, state) {
+    if state is :planned and area.position.state is :claimed(work) {
+      report.finding is :untouched and report.rig == work.rig
+    }
+  }
+
+  state = reports.apply(@position.state, report, @now) catch reason {
+    fail Refused { position: @position, reason }
+  }
+
+  @save(state)
+  position = Position { pile: @position.pile, state }
+  Receipt {
+    position,
+    in_the_way: if state.is_active() { @obstacles() } else { [] },
+    endangered: @neighbors.filter(other => {
+      other.state.is_active()
+        and zones.obstacle(@spacing, position, other.pile.center, @now) is not none
+    }),
   }
 }

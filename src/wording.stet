@@ -4,6 +4,7 @@ import unicode
 import ./claims { Reply }
 import ./map { Meters }
 import ./piles { Name, Pile, Position, State }
+import ./site { Receipt, Refused }
 import ./spacing { Spacing }
 import ./survey { Survey }
 import ./zones { Obstacle }
@@ -20,6 +21,10 @@ pub fn state_text(state: State) -> Text {
     :bored(work) => "bored by {work.rig}"
     :poured(pour) => "poured by {pour.rig}, ended {time_text(pour.ended)}"
   }
+}
+
+fn position_text(position: Position) -> Text {
+  "{position.pile.name} is {state_text(position.state)}"
 }
 
 fn names(in_the_way: [Obstacle]) -> Text {
@@ -86,7 +91,7 @@ pub fn reply_text(reply: Reply, rig: Name) -> Text {
     :endangered(pile, in_the_way) =>
       "stop: {rig} holds {pile.name}, but it's no longer clear\n{obstacle_lines(in_the_way)}"
     :holds_another(pile) => "no claim: {rig} has to report on {pile.name} first\n"
-    :taken(position) => "no claim: {position.pile.name} is {state_text(position.state)}\n"
+    :taken(position) => "no claim: {position_text(position)}\n"
     :blocked(pile, in_the_way, opening) => {
       headline = if opening is some(time) {
         "the earliest known opening is {pile.name} at {time_text(time)}"
@@ -97,4 +102,32 @@ pub fn reply_text(reply: Reply, rig: Name) -> Text {
       "no claim: {headline}\n{obstacle_lines(in_the_way)}"
     }
   }
+}
+
+pub fn receipt_text(receipt: Receipt) -> Text {
+  name = receipt.position.pile.name
+  var text = "recorded: {position_text(receipt.position)}\n"
+  if not receipt.in_the_way.is_empty() {
+    text.add("warning: {name} isn't clear\n{obstacle_lines(receipt.in_the_way)}")
+  }
+
+  for other in receipt.endangered {
+    text.add("warning: {position_text(other)}, and is too near {name}. Tell that crew\n")
+  }
+
+  text
+}
+
+pub fn refusal_text(refused: Refused) -> Text {
+  reason = match refused.reason {
+    :not_claimed => "Add --unclaimed if the work was done without a claim"
+    :other_rig => "Only that rig can report on it"
+    :goes_backward => "That can't be taken back"
+    :ends_in_future => "A pour can't be reported before it has ended"
+    :ends_before_start(since) =>
+      "The pour would end before its work began at {time_text(since)}. Add --unclaimed if it did"
+    :shortens_wait => "A pour's end can only be corrected to a later time"
+  }
+
+  "not recorded: {position_text(refused.position)}. {reason}\n"
 }
