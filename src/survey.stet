@@ -1,9 +1,13 @@
 // A look at the whole site at one moment. It's taken without locks, so it can advise a crew or
 // turn one away, but never grants a claim.
-import ./map { Square }
+import ./choice { Prospect }
+import ./map { Meters, Point, Square, squared_distance }
 import ./piles { Name, Pile, Position }
 import ./plan { Plan }
 import ./zones { Obstacle }
+
+// How far a rig will go. The top of the range crosses the whole map.
+pub type Reach = Meters where 0 <= it <= 3_000_000_000, "must be from 0 to three billion"
 
 pub data Survey { plan: read Plan, squares: Map<Square, List<Position>>, now: Moment }
 
@@ -44,4 +48,27 @@ pub fn Survey.held_by(self, rig: Name) -> Pile? {
   }
 
   none
+}
+
+fn Survey.prospect(self, pile: Pile, rig_at: Point) -> Prospect {
+  neighbors = @neighbors(pile)
+  in_the_way = zones.obstacles(@plan.spacing, neighbors, pile.center, @now)
+  Prospect {
+    pile,
+    is_clear: in_the_way.is_empty(),
+    opening: zones.opening(in_the_way, @now),
+    blocks: neighbors.count(other => other.state is :planned),
+    squared_distance: squared_distance(pile.center, rig_at),
+  }
+}
+
+pub fn Survey.remaining(self) -> List<Pile> {
+  @positions().filter(position => position.state is :planned).map(position => position.pile)
+}
+
+pub fn Survey.prospects(self, rig_at: Point, within: Reach) -> List<Prospect> {
+  limit = i128(within.units) * i128(within.units)
+  @remaining()
+    .filter(pile => squared_distance(pile.center, rig_at) <= limit)
+    .map(pile => @prospect(pile, rig_at))
 }
