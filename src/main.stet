@@ -5,12 +5,13 @@ import cli
 import error
 import io
 import system
-import ./claims
+import ./claims { Wish }
 import ./piles { Name }
 import ./plan { NoSuchPile, Plan, RepeatedName }
 import ./reports { Report }
 import ./sheets { BadSheet }
 import ./site { Busy, Damaged, Refused, Site }
+import ./survey { Reach }
 import ./wording
 
 // Lets drilling crews claim piles, and keeps them clear of each other and of fresh concrete.
@@ -24,7 +25,7 @@ type Patience = Duration where it >= 0s, "can't be negative"
 
 type Command =
   | init(Init)                        // make the site's folder from the engineer's two CSV files
-  | claim(pile: Name, Claim)          // ask for a pile to bore
+  | claim(pile: Name?, Claim)         // ask for this pile, or with --near for the best one nearby
   | bored(pile: Name, Bored)          // report that the hole has been started
   | poured(pile: Name, Poured)        // report that the pour has ended
   | untouched(pile: Name, Untouched)  // give up a claim on ground that wasn't drilled
@@ -36,7 +37,9 @@ data Init {
 }
 
 data Claim {
-  rig: Name,  // who is asking
+  rig: Name,       // who is asking
+  near: Name?,     // the pile that the rig is standing by
+  within: Reach?,  // how far it will go (default: 3 times the table's widest distance)
 }
 
 data Bored {
@@ -56,7 +59,11 @@ data Untouched {
 
 Options is cli.Cli { site as "SITE", command as "COMMAND" }
 Init is cli.Cli
-Claim is cli.Cli { rig as "--rig NAME" }
+
+Claim is cli.Cli {
+  rig as "--rig NAME", near as "--near PILE", within as "--within METERS"
+}
+
 Bored is cli.Cli { rig as "--rig NAME" }
 Poured is cli.Cli { rig as "--rig NAME" }
 Untouched is cli.Cli { rig as "--rig NAME" }
@@ -89,14 +96,27 @@ fn init(folder: Path, options: Init) -> Answer {
   Answer { outcome: :done, text: "set up {piles.size.with_noun("pile", "piles")} in {squares}\n" }
 }
 
-fn claim_pile(site: Site, name: Name, options: Claim) -> Answer {
-  reply = claims.request(site, options.rig, site.plan.pile(name))
+// A rig's own fresh pour closes off the widest distance around it, so the default reaches well
+// past.
+const default_reach_in_zones = 3
+
+fn wish(site_plan: Plan, name: Name?, options: Claim) -> Wish {
+  match (name, options.near, options.within) {
+    (some(pile), none, none) => :exactly(site_plan.pile(pile))
+    (none, some(near), within) =>
+      :near(site_plan.pile(near), within else site_plan.side * default_reach_in_zones)
+    else => fail BadInput { message: "claim takes either a pile, or --near and perhaps --within" }
+  }
+}
+
+fn claim_pile(site: Site, name: Name?, options: Claim) -> Answer {
+  reply = claims.request(site, options.rig, wish(site.plan, name, options))
   outcome: Outcome = if reply.may_drill() { :done } else { :refused }
   Answer { outcome, text: wording.reply_text(reply, options.rig) }
 }
 
 fn record(site: Site, name: Name, report: Report) -> Answer {
-  receipt = site.lock_area(site.plan.pile(name)).record(report) catch Refused(refused) {
+  receipt = claims.report(site, site.plan.pile(name), report) catch Refused(refused) {
     return Answer { outcome: :refused, text: wording.refusal_text(refused) }
   }
 

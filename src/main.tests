@@ -242,3 +242,75 @@ test "two reports in one square are both kept" with scenarios {
     check_together(each(ReportOnB.all).command, other)
   })
 }
+
+test "a crew gets the nearby pile that blocks the fewest others" with scenarios {
+  with_site(() => {
+    // A blocks only B. E blocks none, but it's more than three zones away.
+    expect run_command("site claim --rig red --near C") == says("claimed A for red at x 1 m, y 7 m")
+    expect run_command("site claim --rig red --near E").stdout.starts_with("claimed A for red")
+    expect run_command("site claim --rig blue --near C --within 31")
+      == says("claimed E for blue at x 40 m, y 7 m")
+
+    // C is exactly 8 m from A, so it's clear. It blocks as many as D does, and is nearer.
+    expect run_command("site claim --rig green --near B")
+      == says("claimed C for green at x 9 m, y 7 m")
+  })
+}
+
+test "a crew that's turned away is told the earliest opening, and why" with scenarios {
+  with_site(() => {
+    run_all([
+      "poured A --rig red --unclaimed --ended 2027-01-15T11:00:00Z",
+      "poured D --rig red --unclaimed --ended 2027-01-15T09:00:00Z",
+    ])
+
+    expect run_command("site claim --rig red --near B") == refuses([
+      "no claim: the earliest known opening is C at 2027-01-15T21:00:00Z",
+      "  D is in the way until 2027-01-15T21:00:00Z: poured by red, ended 2027-01-15T09:00:00Z",
+    ])
+
+    set_clock(noon + 9h)
+    expect run_command("site claim --rig red --near B").stdout.starts_with("claimed C")
+    expect run_command("site claim --rig blue --near B") == refuses([
+      "no claim: no opening is known, since B is waiting for active work",
+      "  A is in the way until 2027-01-15T23:00:00Z: poured by red, ended 2027-01-15T11:00:00Z",
+      "  C is in the way until it's reported: claimed by red",
+    ])
+  })
+}
+
+test "a crew is told when nothing is left near it" with scenarios {
+  with_site(() => {
+    run_all(["A", "B", "C", "D"].map(pile => "poured {pile} --rig red --unclaimed"))
+    expect run_command("site claim --rig red --near A")
+      == refuses(["no claim: no pile is left within 24 m. The nearest is E"])
+    run_all(["claim E --rig blue"])
+    expect run_command("site claim --rig red --near A")
+      == refuses(["no claim: no pile is left on this site"])
+  })
+}
+
+test "a request has to say one thing" with scenarios {
+  with_site(() => {
+    for words in ["", "A --near B", "A --within 5", "--within 5"] {
+      expect run_command("site claim --rig red {words}")
+        == complains(2, "claim takes either a pile, or --near and perhaps --within")
+    }
+
+    expect run_command("site claim --rig red --near A --within -1").exit_code == 2
+  })
+}
+
+test "a crew that loses a race for the best pile gets the next one" with scenarios {
+  first = "site claim --rig red --near C"
+  with_site(() => check_together(first, "site claim --rig {each("red", "blue")} --near C"))
+}
+
+test "a rig's request and its own report act as if one came after the other" with scenarios {
+  report = each(ReportOnB.all)
+  with_claim_on_b(() => check_together("site claim --rig red --near E", report.command))
+}
+
+test "whatever fails, asking again for a nearby pile takes only one" with scenarios {
+  with_site(() => check_all_or_nothing("site claim --rig red --near C", reads: ["site status"]))
+}

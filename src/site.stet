@@ -3,7 +3,7 @@
 //     plan.json            the piles and the spacing table, which never change
 //     squares/C_R.json     the state of each pile in one map square
 //     locks/C_R            an empty file, whose flock is that square's lock
-//     locks/rig-HASH       the same for one rig's requests
+//     locks/rig-HASH       the same for one rig's commands
 //
 // A lock lasts only as long as a command, and the kernel drops it if the command dies. A claim is
 // a record in a square's file, so it outlasts any crash.
@@ -101,7 +101,7 @@ fn Site.lock(self, name: Str, create: Bool) -> io.File {
   file
 }
 
-// Keeps out the rig's other requests until the result is dropped. Take it before any square's lock.
+// Keeps out the rig's other commands until the result is dropped. Take it before any square's lock.
 pub fn Site.lock_rig(self, rig: Name) -> io.File {
   @lock("rig-{codec.hex(sha256.sha256(rig))}", create: true)
 }

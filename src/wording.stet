@@ -101,6 +101,9 @@ pub fn reply_text(reply: Reply, rig: Name) -> Text {
 
       "no claim: {headline}\n{obstacle_lines(in_the_way)}"
     }
+    :none_nearby(within, nearest) =>
+      "no claim: no pile is left within {meters_text(within)}. The nearest is {nearest.name}\n"
+    :none_left => "no claim: no pile is left on this site\n"
   }
 }
 
