@@ -14,6 +14,16 @@ import ./site { Busy, Damaged, Refused, Site }
 import ./survey { Reach }
 import ./wording
 
+// Once the site is made, a pile's state is only written by the function whose callers have to prove
+// the rules, and nothing is removed or renamed.
+claim never uses files except [
+  files.read,
+  site.create,
+  site.Site.lock,
+  site.Site.sync_squares,
+  site.Area.save,
+]
+
 // Lets drilling crews claim piles, and keeps them clear of each other and of fresh concrete.
 data Options {
   site: cli.File,

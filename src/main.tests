@@ -1,7 +1,9 @@
 // These tests run the real main on a simulated machine.
+import sim
+import tasks
 import server/scenarios {
-  CommandResult, check_all_or_nothing, check_concurrent, main_host, move_clock, read_file,
-  remove_file, run_command, wait, write_file,
+  CommandResult, check_all_or_nothing, check_concurrent, main_host, move_clock, power_loss,
+  read_file, remove_file, run_command, wait, write_file,
 }
 import ./samples { noon }
 
@@ -313,4 +315,78 @@ test "a rig's request and its own report act as if one came after the other" wit
 
 test "whatever fails, asking again for a nearby pile takes only one" with scenarios {
   with_site(() => check_all_or_nothing("site claim --rig red --near C", reads: ["site status"]))
+}
+
+fn status_lines(with_words: Str) -> List<Text> {
+  status = run_command("site status")
+  expect status.exit_code == 0
+  status.stdout.lines().filter(line => line.contains(with_words)).map(line => copy line)
+}
+
+test "three crews race across square boundaries, through crashes and power cuts" with scenarios {
+  // Each of these is too near both of the others, and in a square of its own.
+  wanted: List<Text> = ["B", "C", "D"]
+  with_site(() => {
+    replies = simulate(() => {
+      tasks.map_index(3, i => run_command("site claim {wanted[i]} --rig rig{i}"))
+    })
+
+    power_loss()
+    held = status_lines("claimed by")
+    expect held.size <= 1
+    for i, reply in replies {
+      if reply.exit_code == 0 { expect held.any(line => line.starts_with(wanted[i])) }
+    }
+
+    // No lock is left behind, so exactly one of them has a claim once they've all asked again.
+    codes = tasks.map_index(3, i => run_command("site claim {wanted[i]} --rig rig{i}").exit_code)
+    expect codes.sorted() == [0, 1, 1]
+  })
+}
+
+test "whatever happens to the report of a pour, the hole stays restricted" with scenarios {
+  with_site(() => {
+    run_all(["claim B --rig red", "bored B --rig red"])
+    _ = simulate(() => run_command("site poured B --rig red"))
+    power_loss()
+    reply = run_command("site claim C --rig blue")
+    expect reply.exit_code == 1 and reply.stdout.contains("B is in the way")
+  })
+}
+
+test "a power cut can't bring back a claim whose ground has been given to another" with scenarios {
+  with_site(() => {
+    run_all(["claim B --rig red"])
+    simulate(() => {
+      _ = run_command("site untouched B --rig red")
+      _ = run_command("site claim C --rig blue")
+    })
+
+    power_loss()
+    expect status_lines("claimed by").size <= 1
+  })
+}
+
+test "a stuck command holds up only the crews near it" with scenarios {
+  with_site(() => {
+    var was_held_up = false
+    for operation in 1..=60 {
+      (_, others) = sim.pause_at_file_operation(
+        operation,
+        1h,
+        () => run_command("site untouched B --rig red"),
+        _ => ["untouched C --rig blue", "untouched E --rig blue", "status"].map(command => {
+          run_command("site {command}").exit_code
+        }),
+      )
+
+      if operation == 60 { expect others is none }  // So no operation was left out.
+      if others is some(codes) {
+        expect codes == [0, 0, 0] or codes == [4, 0, 0]
+        was_held_up = was_held_up or codes[0] == 4
+      }
+    }
+
+    expect was_held_up
+  })
 }

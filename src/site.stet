@@ -109,6 +109,10 @@ pub fn Site.lock_rig(self, rig: Name) -> io.File {
 // A lock file that has gone isn't made again, because someone may still hold the old one.
 fn Site.lock_square(self, square: Square) -> io.File { @lock(file_name(square), create: false) }
 
+// A command may have been killed between replacing a file and syncing the folder. Nothing may be
+// built on that change while a power cut could still undo it.
+fn Site.sync_squares(self) { io.sync("{@folder}/squares") }
+
 // The map squares around one pile, as they were read under locks that are held until this is
 // dropped. It's the only way to change a pile's state.
 pub type Area {
@@ -150,9 +154,7 @@ pub fn Site.lock_area(self, pile: Pile) -> Area {
     positions.append(@read_square(square, piles))
   }
 
-  // A command may have been killed between replacing a file and syncing the folder. Nothing may be
-  // built on that change while a power cut could still undo it.
-  io.sync("{@folder}/squares")
+  @sync_squares()
 
   home = pile.center.square(@plan.side)
   Area {
