@@ -1,10 +1,12 @@
 // These tests run the real main on a simulated machine.
 import sim
 import tasks
+import time
 import server/scenarios {
   CommandResult, check_all_or_nothing, check_concurrent, main_host, move_clock, power_loss,
   read_file, remove_file, run_command, wait, write_file,
 }
+import ./model { Expected, Model, Spot }
 import ./samples { noon }
 
 // The squares are 8 m wide. A and B are in one, C is over its east edge, D is over its corner, and
@@ -388,5 +390,89 @@ test "a stuck command holds up only the crews near it" with scenarios {
     }
 
     expect was_held_up
+  })
+}
+
+type Rig = red | green | blue
+type Few = Int where 0 <= it <= 11
+
+type Step =
+  | ask_for(Rig, pile: Few)
+  | ask_near(Rig, pile: Few, within: Few)
+  | bore(Rig)
+  | pour(Rig)
+  | release(Rig)
+  | next_hour
+
+fn hour_text(hour: Int) -> Text { time.Timestamp.of(noon + 1h * hour).text() }
+
+fn expect_reply(reply: CommandResult, expected: Expected) {
+  lines = reply.stdout.lines()
+  expect reply.exit_code == if expected is :pile(_) { 0 } else { 1 }
+  match expected {
+    :pile(pile) => expect lines[0].starts_with("claimed P{pile} ")
+    :refusal => expect lines.size == 1 and lines[0].starts_with("no claim")
+    :wait(pile, opening, responsible) => {
+      expect lines[0].ends_with(
+        if opening is some(hour) {
+          "opening is P{pile} at {hour_text(hour)}"
+        } else {
+          "since P{pile} is waiting for active work"
+        }
+      )
+
+      expect lines[1..].map(line => copy line.trim().cut(' ').0)
+        == responsible.map(other => "P{other}").sorted()
+    }
+  }
+}
+
+fn play(edit expected: Model, step: Step) {
+  set_clock(noon + 1h * expected.hour)
+  match step {
+    :ask_for(rig, pile) => expect_reply(
+      run_command("site claim P{pile} --rig {rig.name}"),
+      expected.claim_exactly(rig.name, pile),
+    )
+    :ask_near(rig, pile, within) => expect_reply(
+      run_command("site claim --near P{pile} --within {within} --rig {rig.name}"),
+      expected.claim_near(rig.name, pile, within),
+    )
+    :bore(rig) => if expected.held_by(rig.name) is some(pile) {
+      run_all(["bored P{pile} --rig {rig.name}"])
+      expected.bore(pile, rig.name)
+    }
+    :pour(rig) => if expected.next_to_pour(rig.name) is some(pile) {
+      run_all(["poured P{pile} --rig {rig.name} --ended {hour_text(expected.hour)}"])
+      expected.pour(pile, rig.name)
+    }
+    :release(rig) => if expected.held_by(rig.name) is some(pile) {
+      run_all(["untouched P{pile} --rig {rig.name}"])
+      expected.release(pile)
+    }
+    :next_hour => expected.hour += 1
+  }
+}
+
+test "every answer matches a simple model" (spots: [Spot; 12], steps: List<Step>) with scenarios {
+  with_sheets(() => {
+    var piles = "name,x,y\n", rows = "until_hours,distance_m\n"
+    for index, spot in spots { piles.add("P{index},{spot.x},{spot.y}\n") }
+    for (hours, meters) in model.rows { rows.add("{hours},{meters}\n") }
+    write_file("piles.csv", piles)
+    write_file("spacing.csv", rows)
+    expect run_command(init_command).exit_code == 0
+
+    var expected = Model(spots)
+    for step in steps { play(edit expected, step) }
+
+    // Random steps seldom pour many piles, so the rigs go on working until most are done.
+    for round in 0..6 {
+      for rig in Rig.all { play(edit expected, :ask_near(rig, round, 11)) }
+      for rig in Rig.all { play(edit expected, :pour(rig)) }
+      play(edit expected, :next_hour)
+    }
+
+    expect status_lines("TOO NEAR").is_empty()
   })
 }
