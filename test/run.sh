@@ -26,7 +26,33 @@ expect_text err 'no such file or folder'
 
 expect_exit 0 "$PROGRAM" site init --piles piles.csv --spacing spacing.csv
 expect_text out 'set up 5 piles in 4 map squares'
-expect_exit 0 "$PROGRAM" site status
+
+expect_exit 0 "$PROGRAM" site claim B --rig red
+expect_exit 1 "$PROGRAM" site claim D --rig blue
+expect_text out "B is in the way until it's reported: claimed by red"
+expect_exit 0 "$PROGRAM" site poured B --rig red
+expect_exit 1 "$PROGRAM" site claim --rig blue --near B
+expect_text out 'the earliest known opening is A at'
+
+# The locks are ordinary flocks. One that's held keeps out only the commands that need its square.
+expect_exit 4 flock site/locks/1_1 "$PROGRAM" site --wait 100ms claim A --rig blue
+expect_text err 'another command is holding site/locks/1_1'
+expect_exit 0 flock site/locks/1_1 "$PROGRAM" site status
+
+# A claim whose answer is lost is still held, and asking again says so.
+code=0
+flock site/locks/1_1 "$PROGRAM" site claim E --rig blue > /dev/full 2> err || code=$?
+test "$code" = 3
+expect_text err 'its answer was lost'
+expect_exit 0 "$PROGRAM" site claim --rig blue --near A
+expect_text out 'claimed E for blue'
+
+# Crews with accounts of their own share a site through its group.
+umask 002
+expect_exit 0 "$PROGRAM" shared init --piles piles.csv --spacing spacing.csv
+expect_exit 0 "$PROGRAM" shared claim B --rig red
+test "$(stat -c %a shared/squares shared/locks | sort -u)" = 775
+test "$(stat -c %a shared/squares/* shared/locks/* | sort -u)" = 664
 
 expect_exit 0 "$PROGRAM" --help
 expect_text out usage
