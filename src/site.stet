@@ -107,7 +107,11 @@ pub fn Site.lock_rig(self, rig: Name) -> io.File {
 }
 
 // A lock file that has gone isn't made again, because someone may still hold the old one.
-fn Site.lock_square(self, square: Square) -> io.File { @lock(file_name(square), create: false) }
+fn Site.lock_square(self, square: Square) -> io.File {
+  claim if succeeds { io.File.lock(shared: false) returned _ }
+
+  @lock(file_name(square), create: false)
+}
 
 // A command may have been killed between replacing a file and syncing the folder. Nothing may be
 // built on that change while a power cut could still undo it.
@@ -127,6 +131,7 @@ pub type Area {
 
 pub fn Site.lock_area(self, pile: Pile) -> Area {
   claim before Site.read_square(_, wanted, _) { Site.lock_square(square: wanted) returned _ }
+  claim if succeeds { io.sync returned _ }
   claim if succeeds {
     result.position.pile == pile and result.spacing == @plan.spacing
   }
@@ -183,6 +188,7 @@ fn Area.save(self, state: State) {
   // A new claim is only ever saved on a planned pile that's outside every zone.
   proved require if state is :claimed(_) and state != @position.state { @is_free() }
   proved require keeps_ground_safe(@position.state, state)
+  claim if succeeds { io.save(durable: true) returned _ }
 
   positions = @own_square.map(other => {
     if other.pile == @position.pile { Position { pile: other.pile, state } } else { other }
