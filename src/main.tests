@@ -199,6 +199,16 @@ test "work without a claim is recorded, and the crews near it are warned" with s
   })
 }
 
+test "a pour that's reported twice keeps its first end, and says so" with scenarios {
+  with_site(() => {
+    run_all(["poured B --rig red --unclaimed --ended 2027-01-15T09:00:00Z"])
+    expect run_command("site poured B --rig red").stdout.lines() == [
+      "recorded: B is poured by red, ended 2027-01-15T09:00:00Z",
+      "  that end was recorded before. If the pour ended later, give the time with --ended",
+    ]
+  })
+}
+
 test "a corrected pour warns of a claim that it now reaches" with scenarios {
   with_site(() => {
     run_all(["poured B --rig red --unclaimed --ended 2027-01-14T12:00:00Z", "claim A --rig blue"])

@@ -229,7 +229,12 @@ pub data Refused { position: Position, reason: Refusal }
 
 // Work without a claim, or a pour that ended later than was thought, can leave active work inside a
 // zone. `in_the_way` is about the pile's own work, and `endangered` about that of its neighbors.
-pub data Receipt { position: Position, in_the_way: List<Obstacle>, endangered: List<Position> }
+pub data Receipt {
+  position: Position,
+  is_repeat: Bool,
+  in_the_way: List<Obstacle>,
+  endangered: List<Position>,
+}
 
 // This saves even if nothing has changed, since an earlier try may have failed to sync.
 pub fn Area.record(take self, report: Report) -> Receipt {
@@ -248,6 +253,7 @@ pub fn Area.record(take self, report: Report) -> Receipt {
   position = Position { pile: @position.pile, state }
   Receipt {
     position,
+    is_repeat: state == @position.state,
     in_the_way: if state.is_active() { @obstacles() } else { [] },
     endangered: @neighbors.filter(other => {
       other.state.is_active()

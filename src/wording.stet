@@ -110,6 +110,12 @@ pub fn reply_text(reply: Reply, rig: Name) -> Text {
 pub fn receipt_text(receipt: Receipt) -> Text {
   name = receipt.position.pile.name
   var text = "recorded: {position_text(receipt.position)}\n"
+  if receipt.is_repeat and receipt.position.state is :poured(_) {
+    text.add(
+      "  that end was recorded before. If the pour ended later, give the time with --ended\n"
+    )
+  }
+
   if not receipt.in_the_way.is_empty() {
     text.add("warning: {name} isn't clear\n{obstacle_lines(receipt.in_the_way)}")
   }
