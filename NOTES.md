@@ -20,3 +20,24 @@
 5. A crew isn't turned away while a nearby pile is clear, and it gets the one that blocks the
    fewest remaining piles.
 6. A crew that is turned away is told the earliest known opening, and the piles responsible.
+
+## Other rules
+- Exactly the table's distance is far enough, and exactly its age is old enough.
+- Lengths have up to six decimal places and hours up to two. More are refused, and never rounded.
+- A table's hours have to rise from row to row, and its distances can't.
+- Names are case-sensitive. Two piles can't share a name, but they can share a place.
+- A pile "blocks" each planned pile within the table's widest distance, even one that's blocked
+  already. Ties go to the nearest pile, and then to the first in the engineer's list.
+- A pile that's waiting for active work has no known opening. If every nearby pile is, the crew is
+  told about the one that blocks the fewest.
+- A rig holds one unreported claim at a time, but may have several holes waiting for concrete. If it
+  asks again it gets the same claim, or is told to stop if that pile is no longer clear.
+- Only the rig that's named on a pile can report on it.
+- A pour can't end in the future, nor before its claim without `--unclaimed`. Reporting it again
+  keeps the first end, unless `--ended` gives a later one.
+- Work without a claim, and a later end to a pour, are recorded even if they put another crew in a
+  zone. The report then warns of it, and `status` marks that crew's pile TOO NEAR.
+- `status`, and the search for a nearby pile, read without locks. So while others are working they
+  can be a moment out of date. A claim is always checked again under the locks.
+- A damaged square stops every claim and `status`, but only the reports in or next to that square.
+- Times are printed in UTC.

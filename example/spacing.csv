@@ -1,0 +1,3 @@
+until_hours,distance_m
+12,8
+48,5
