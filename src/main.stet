@@ -15,7 +15,7 @@ import ./survey { Reach }
 import ./wording
 
 // Once the site is made, a pile's state is only written by the function whose callers have to prove
-// the rules, and nothing is removed or renamed.
+// the rules.
 claim never uses files except [
   files.read,
   site.create,

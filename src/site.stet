@@ -33,7 +33,7 @@ fn file_text<T: Json>(value: T) -> Text { "{json.pretty(json.encode(value))}\n" 
 
 fn file_name(square: Square) -> Text { "{square.column}_{square.row}" }
 
-// The folder appears whole or not at all, and never replaces one that has anything in it. Every
+// The folder appears whole or not at all, and never replaces one that is there already. Every
 // square gets its files now, so a missing one is always damage, and never taken for clear ground.
 pub fn create(folder: Path, plan: Plan) {
   options = system.TreeOptions {
@@ -206,6 +206,7 @@ pub type Verdict =
 // This uses up the Area, whose records are out of date once it has saved.
 pub fn Area.claim_for(take self, rig: Name) -> Verdict {
   claim if succeeds { (result is :granted) == (old self).is_free() }
+  claim if fails { Area.save failed }
   claim if succeeds and result is :granted | :still_held(_) {
     any Area.save(_, state) returned _ { state is :claimed(work) and work.rig == rig }
   }
