@@ -2,7 +2,6 @@
 //
 // Lengths are exact decimals and are compared as squares, so rounding never decides whether a pile
 // is too near.
-import arrays
 import json { Json }
 
 pub type Meters = Decimal(6)
@@ -55,7 +54,17 @@ pub fn Point.squares_around(self, side: Distance) -> [Square; 9] {
   }
 
   Square { column, row } = @square(side)
-  arrays.filled_by(i => Square { column: column + i / 3 - 1, row: row + i % 3 - 1 })
+  [
+    Square { column: column - 1, row: row - 1 },
+    Square { column: column - 1, row },
+    Square { column: column - 1, row: row + 1 },
+    Square { column, row: row - 1 },
+    Square { column, row },
+    Square { column, row: row + 1 },
+    Square { column: column + 1, row: row - 1 },
+    Square { column: column + 1, row },
+    Square { column: column + 1, row: row + 1 },
+  ]
 }
 
 proof fn near_points_have_near_squares(a: Point, b: Point, side: Distance) {
