@@ -219,6 +219,29 @@ test "a corrected pour warns of a claim that it now reaches" with scenarios {
   })
 }
 
+test "a crew with an open hole is warned of new work or concrete near it" with scenarios {
+  report = each("bored", "poured")
+  with_site(() => {
+    run_all(["claim B --rig red", "bored B --rig red"])
+    expect run_command("site {report} C --rig blue --unclaimed").stdout.lines().last()
+      == "warning: B is bored by red, and is too near C. Tell that crew"
+  })
+}
+
+test "every crew in a pour's zone is warned, and no other" with scenarios {
+  with_site(() => {
+    run_all(["claim A --rig red", "bored A --rig red", "claim C --rig blue", "claim E --rig green"])
+    pour = "site poured B --rig grey --unclaimed --ended"
+    expect run_command("{pour} 2027-01-13T12:00:00Z").stdout.lines()[1..].is_empty()
+    expect run_command("{pour} 2027-01-15T00:00:00Z").stdout.lines()[1..]
+      == ["warning: C is claimed by blue, and is too near B. Tell that crew"]
+    expect run_command("{pour} 2027-01-15T01:00:00Z").stdout.lines()[1..] == [
+      "warning: A is bored by red, and is too near B. Tell that crew",
+      "warning: C is claimed by blue, and is too near B. Tell that crew",
+    ]
+  })
+}
+
 table ReportOnB | command: Str {
   bored         | "site bored B --rig red"
   poured        | "site poured B --rig red --ended 2027-01-15T13:00:00Z"

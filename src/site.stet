@@ -175,6 +175,9 @@ pub fn Site.lock_area(self, pile: Pile) -> Area {
 }
 
 pub fn Area.obstacles(self) -> List<Obstacle> {
+  claim result.map(found => found.source)
+    == @neighbors.filter(other => forbids(@spacing, other, @position.pile.center, @now))
+
   zones.obstacles(@spacing, @neighbors, @position.pile.center, @now)
 }
 
@@ -244,6 +247,19 @@ pub fn Area.record(take self, report: Report) -> Receipt {
     if state is :planned and area.position.state is :claimed(work) {
       report.finding is :untouched and report.rig == work.rig
     }
+  }
+
+  // The warnings name exactly the claims and open holes that are now in this pile's zone.
+  claim if succeeds {
+    result.endangered == (old @neighbors).filter(other => {
+      other.state is :claimed(_) | :bored(_)
+        and forbids(old @spacing, result.position, other.pile.center, old @now)
+    })
+  }
+
+  // If the pile is a hole, they also name exactly the piles whose zones it's in.
+  claim if succeeds and result.position.state is :bored(_) {
+    result.in_the_way == (old self).obstacles()
   }
 
   state = reports.apply(@position.state, report, @now) catch reason {
