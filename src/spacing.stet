@@ -49,5 +49,16 @@ pub fn Spacing.wait_between(self, a: Point, b: Point) -> Duration? {
 
 // Returns the row that sets the zone around concrete of this age, or none once it has hardened.
 pub fn Spacing.row_at(self, age: Duration) -> Row? {
+  claim if result is some(found) { @rows.has(found) and age < found.wait() }
+
+  // No row that still applies is wider, or as wide for longer.
+  claim every row in @rows {
+    if age < row.wait() {
+      result is some(found)
+        and row.distance <= found.distance
+        and if row.distance == found.distance { row.wait() <= found.wait() }
+    }
+  }
+
   @rows.filter(row => age < row.wait()).max_by(row => (row.distance, row.until_hours))
 }

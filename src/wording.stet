@@ -5,7 +5,6 @@ import ./claims { Reply }
 import ./map { Meters }
 import ./piles { Name, Pile, Position, State }
 import ./site { Receipt, Refused }
-import ./spacing { Spacing }
 import ./survey { Survey }
 import ./zones { Obstacle }
 
@@ -37,20 +36,21 @@ fn outlook(in_the_way: [Obstacle], now: Moment) -> Text {
   "opens {time_text(opening)} ({names(in_the_way)})"
 }
 
-fn zone_text(spacing: Spacing, ended: Moment, now: Moment) -> Text {
-  row = spacing.row_at(now - ended) else return "hardened"
-  "keep {meters_text(row.distance)} clear until {time_text(ended + row.wait())}"
+fn zone_text(survey: Survey, position: Position) -> Text {
+  zone = zones.zone(survey.plan.spacing, position, survey.now) else return "hardened"
+  keep = "keep {meters_text(zone.radius)} clear"
+  if zone.until is some(until) { "{keep} until {time_text(until)}" } else { keep }
 }
 
 fn remark(survey: Survey, position: Position) -> Text {
   match position.state {
     :planned => outlook(survey.obstacles(position.pile), survey.now)
     :claimed(work) | :bored(work) => {
-      zone = "keep {meters_text(survey.plan.side)} clear, since {time_text(work.since)}"
+      zone = "{zone_text(survey, position)}, since {time_text(work.since)}"
       in_the_way = survey.obstacles(position.pile)
       if in_the_way.is_empty() { zone } else { "{zone}; TOO NEAR {names(in_the_way)}" }
     }
-    :poured(pour) => zone_text(survey.plan.spacing, pour.ended, survey.now)
+    :poured(_) => zone_text(survey, position)
   }
 }
 

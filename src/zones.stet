@@ -1,5 +1,5 @@
 // The exclusion zones around active work and fresh concrete.
-import ./map { Point, are_closer }
+import ./map { Distance, Point, are_closer }
 import ./piles { Position, State }
 import ./spacing { Spacing }
 
@@ -65,6 +65,44 @@ pub fn opening(in_the_way: [Obstacle], now: Moment) -> Moment? {
   var latest = now
   for found in in_the_way { latest = max(latest, try found.until) }
   latest
+}
+
+// The circle to keep clear around a pile, and when it next shrinks. That's none for active work.
+pub data Zone { radius: Distance, until: Moment? }
+
+pub fn zone(spacing: Spacing, source: Position, now: Moment) -> Zone? {
+  // The zone that's shown is exactly the ground on which a crew is refused.
+  claim every point: Point {
+    forbids(spacing, source, point, now)
+      == (result is some(shown) and are_closer(source.pile.center, point, shown.radius))
+  }
+
+  claim if result is some(shown) { (shown.until is none) == source.state.is_active() }
+
+  // It keeps that size until the time that's given.
+  claim if result is some(shown) and shown.until is some(until) {
+    every point: Point, time: Moment {
+      if now <= time < until {
+        forbids(spacing, source, point, time) == are_closer(source.pile.center, point, shown.radius)
+      }
+    }
+  }
+
+  // From then on, only narrower rows apply.
+  claim if result is some(shown) and shown.until is some(until) and until < end_of_time {
+    source.state is :poured(pour) and every row in spacing.rows {
+      if row.distance >= shown.radius { pour.ended + row.wait() <= until }
+    }
+  }
+
+  match source.state {
+    :planned => none
+    :claimed(_) | :bored(_) => Zone { radius: spacing.widest(), until: none }
+    :poured(pour) => {
+      row = try spacing.row_at(now - pour.ended)
+      Zone { radius: row.distance, until: pour.ended + row.wait() }
+    }
+  }
 }
 
 // A zone never grows with age, so waiting can't bring a pile back into one.

@@ -41,3 +41,19 @@ test "the opening is set by the pour that hardens last" {
 test "a clock that has been set back doesn't shorten a wait" {
   expect opens([east(5, poured(noon))], noon - 100h) == noon + 12h
 }
+
+test "a zone lasts as long as the last row of its width" {
+  spacing = Spacing {
+    rows: [
+      Row { until_hours: 1, distance: 8 },
+      Row { until_hours: 12, distance: 8 },
+      Row { until_hours: 48, distance: 3 },
+    ],
+  }
+
+  pour = east(0, poured(noon))
+  expect zone(spacing, pour, noon) == Zone { radius: 8, until: noon + 12h }
+  expect zone(spacing, pour, noon + 12h) == Zone { radius: 3, until: noon + 48h }
+  expect zone(spacing, pour, noon + 48h) is none
+  expect zone(spacing, east(0, :planned), noon) is none
+}
