@@ -402,6 +402,56 @@ test "a power cut can't bring back a claim whose ground has been given to anothe
   })
 }
 
+// Kills the command as soon as it has replaced this square's file, before it can sync the folder.
+fn kill_before_sync(command: Str, square: Str) {
+  file = "site/squares/{square}.json"
+  before = read_file(file)
+  for operation in 1..=200 {
+    (_, killed) = sim.pause_at_file_operation(
+      operation,
+      1h,
+      () => run_command("site {command}"),
+      caller => sim.kill(caller),
+    )
+
+    expect killed is not none
+    if read_file(file) != before { return }
+  }
+
+  panic("the command never saved")
+}
+
+// The seed picks which unsynced changes survive. With 0, none does.
+fn cut_power(seed: Int) { main_host().edit_disk(disk => disk.restart(seed)) }
+
+test "a killed report can't be undone once a crew has been answered from it" with scenarios {
+  is_answered = each(false, true)
+  with_site(() => {
+    run_all(["claim B --rig red"])
+    kill_before_sync("poured B --rig red", "0_0")
+
+    // A refusal saves nothing, so only the sync before the decision can make the pour last.
+    if is_answered {
+      expect run_command("site claim C --rig blue").stdout.contains("earliest known opening is C")
+    }
+
+    cut_power(0)
+    expect status_lines("poured by red").size == if is_answered { 1 } else { 0 }
+  })
+}
+
+test "two kills and a power cut can't leave a new claim beside a released one" with scenarios {
+  seed = each(0..12)
+  with_site(() => {
+    run_all(["claim B --rig red"])
+    kill_before_sync("untouched B --rig red", "0_0")
+    kill_before_sync("claim C --rig blue", "1_0")
+    cut_power(seed)
+    expect status_lines("claimed by red").is_empty()
+    expect status_lines("TOO NEAR").is_empty()
+  })
+}
+
 test "a stuck command holds up only the crews near it" with scenarios {
   with_site(() => {
     var was_held_up = false

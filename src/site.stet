@@ -68,7 +68,9 @@ pub fn Site.open(folder: Path, patience: Duration) -> Site {
   Site { folder, patience, plan }
 }
 
-fn Site.square_path(self, square: Square) -> Path { "{@folder}/squares/{file_name(square)}.json" }
+fn Site.squares_folder(self) -> Path { "{@folder}/squares" }
+
+fn Site.square_path(self, square: Square) -> Path { "{@squares_folder()}/{file_name(square)}.json" }
 
 fn Site.read_square(self, square: Square, piles: [Pile]) -> List<Position> {
   claim if succeeds { result.map(position => position.pile) == piles }
@@ -115,7 +117,7 @@ fn Site.lock_square(self, square: Square) -> io.File {
 
 // A command may have been killed between replacing a file and syncing the folder. Nothing may be
 // built on that change while a power cut could still undo it.
-fn Site.sync_squares(self) { io.sync("{@folder}/squares") }
+fn Site.sync_squares(self) { io.sync(@squares_folder()) }
 
 // The map squares around one pile, as they were read under locks that are held until this is
 // dropped. It's the only way to change a pile's state.
@@ -131,7 +133,15 @@ pub type Area {
 
 pub fn Site.lock_area(self, pile: Pile) -> Area {
   claim before Site.read_square(_, wanted, _) { Site.lock_square(square: wanted) returned _ }
-  claim if succeeds { io.sync returned _ }
+
+  // The folder that holds the squares is synced after the last of them has been read.
+  claim if succeeds {
+    after Site.read_square(_, _, _) returned _ {
+      any io.sync(path) returned _ { path == @squares_folder() }
+    }
+  }
+
+  claim if succeeds { last Clock.now returned time and time == result.now }
   claim if succeeds {
     result.position.pile == pile and result.spacing == @plan.spacing
   }
