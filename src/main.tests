@@ -98,6 +98,44 @@ test "a damaged square is never taken for clear ground" with scenarios {
   })
 }
 
+test "a damaged plan stops every command" with scenarios {
+  command = each("status", "claim E --rig red", "poured E --rig red --unclaimed")
+  with_site(() => {
+    file = "site/plan.json"
+    saved = read_file(file) else panic("init made it")
+    write_file(file, saved.replace(`"B"`, `"A"`))
+    expect run_command("site {command}") == complains(3, "{file} is damaged: it lists A twice")
+    write_file(file, saved[..saved.size / 2])
+    reply = run_command("site {command}")
+    expect reply.exit_code == 3 and reply.stderr.starts_with("pileclaim: {file} is damaged")
+  })
+}
+
+test "a save changes one pile, and not another at the same place" with scenarios {
+  with_sheets(() => {
+    write_file("piles.csv", "name,x,y\nA,1,1\nB,1,1\nC,1,1\n")
+    expect run_command(init_command).exit_code == 0
+    run_all([
+      "poured A --rig blue --unclaimed --ended 2027-01-01T00:00:00.000001Z",
+      "claim B --rig red",
+    ])
+
+    saved = read_file("site/squares/0_0.json") else panic("init made it")
+    center = `"center":{"x":1.000000,"y":1.000000}`
+    states: List<(Text, Text)> = [
+      ("A", `{"is":"poured","rig":"blue","ended":"2027-01-01T00:00:00.000001Z"}`),
+      ("B", `{"is":"claimed","rig":"red","since":"2027-01-15T12:00:00.000Z"}`),
+      ("C", `{"is":"planned"}`),
+    ]
+
+    records = states.map(((name, state)) => {
+      "\{\"pile\":\{\"name\":\"{name}\",{center}},\"state\":{state}}"
+    })
+
+    expect saved.words().list().join("") == "\{\"positions\":[{records.join(",")}]}"
+  })
+}
+
 test "a claim keeps others out across an edge and a corner, however long it's left" with scenarios {
   with_site(() => {
     expect run_command("site claim B --rig red") == says("claimed B for red at x 7 m, y 7 m")

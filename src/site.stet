@@ -29,7 +29,11 @@ pub type Site { folder: Path, patience: Duration, pub readonly plan: Plan }
 data SquareFile { positions: List<Position> }
 SquareFile is Json { is_saved = true }
 
-fn file_text<T: Json>(value: T) -> Text { "{json.pretty(json.encode(value))}\n" }
+fn file_text<T: Json>(value: T) -> Text {
+  claim if json.is_lossless<T>() { json.means_as_saved(result, value) }
+
+  "{json.pretty(json.encode(value))}\n"
+}
 
 fn file_name(square: Square) -> Text { "{square.column}_{square.row}" }
 
@@ -74,6 +78,15 @@ fn Site.square_path(self, square: Square) -> Path { "{@squares_folder()}/{file_n
 
 fn Site.read_square(self, square: Square, piles: [Pile]) -> List<Position> {
   claim if succeeds { result.map(position => position.pile) == piles }
+
+  // The records are the ones in that square's file. So a file that can't be read is never taken
+  // for clear ground.
+  claim if succeeds {
+    any io.read(path, _) returned contents {
+      path == @square_path(square)
+        and json.means_as_saved(json.unmarked(contents), SquareFile { positions: result })
+    }
+  }
 
   path = @square_path(square)
   saved = io.read(path)
@@ -130,6 +143,7 @@ pub type Area {
   pub readonly neighbors: List<Position>,
   pub readonly now: Moment,
 }
+  claim @own_square.has(@position)
 
 pub fn Site.lock_area(self, pile: Pile) -> Area {
   claim before Site.read_square(_, wanted, _) { Site.lock_square(square: wanted) returned _ }
@@ -146,6 +160,26 @@ pub fn Site.lock_area(self, pile: Pile) -> Area {
     result.position.pile == pile and result.spacing == @plan.spacing
   }
 
+  // The file that a save will replace is the one that the pile's own square was read from.
+  claim if succeeds {
+    any Site.read_square(site, square, _) returned found {
+      site.square_path(square) == result.path and found == result.own_square
+    }
+  }
+
+  // The neighbors are exactly the other piles in the files that were read, in their saved states.
+  claim if succeeds {
+    every Site.read_square(_, _, _) returned found {
+      every other in found { other.pile == pile or result.neighbors.has(other) }
+    }
+  }
+
+  claim if succeeds {
+    every other in result.neighbors {
+      other.pile != pile and any Site.read_square(_, _, _) returned found { found.has(other) }
+    }
+  }
+
   // No pile that any row of the table reaches is left out, whichever square it's in.
   claim if succeeds {
     every other in @plan.piles, row in @plan.spacing.rows {
@@ -155,7 +189,8 @@ pub fn Site.lock_area(self, pile: Pile) -> Area {
     }
   }
 
-  var locks = List<io.File>(), positions = List<Position>()
+  var locks = List<io.File>(), positions = List<Position>(), own_square = List<Position>()
+  home = pile.center.square(@plan.side)
   around = pile.center.squares_around(@plan.side)
   for at, square in around {
     invariant every other in @plan.piles {
@@ -166,18 +201,19 @@ pub fn Site.lock_area(self, pile: Pile) -> Area {
 
     piles = @plan.squares.get(square) else continue
     locks.push(@lock_square(square))
-    positions.append(@read_square(square, piles))
+    found = @read_square(square, piles)
+    if square == home { own_square = found }
+    positions.append(found)
   }
 
   @sync_squares()
 
-  home = pile.center.square(@plan.side)
   Area {
     locks,
     path: @square_path(home),
-    own_square: positions.filter(other => other.pile.center.square(@plan.side) == home),
+    own_square,
     spacing: @plan.spacing,
-    position: positions.first_where(other => other.pile == pile)
+    position: own_square.first_where(other => other.pile == pile)
       else panic("the pile is from the plan"),
     neighbors: positions.filter(other => other.pile != pile),
     now: Clock.now(),
@@ -202,6 +238,21 @@ fn Area.save(self, state: State) {
   proved require if state is :claimed(_) and state != @position.state { @is_free() }
   proved require keeps_ground_safe(@position.state, state)
   claim if succeeds { io.save(durable: true) returned _ }
+  claim io.save.calls.size <= 1
+  claim never uses files except [io.save]
+
+  // In the file that's written, this pile has the new state, and every other keeps its own.
+  claim before io.save(path, contents, _) {
+    path == @path and any file: SquareFile {
+      json.means_as_saved(contents, file)
+        and file.positions.size == @own_square.size
+        and every i, was in @own_square {
+          file.positions[i].pile == was.pile
+            and file.positions[i].state
+              == if was.pile == @position.pile { state } else { was.state }
+        }
+    }
+  }
 
   positions = @own_square.map(other => {
     if other.pile == @position.pile { Position { pile: other.pile, state } } else { other }
