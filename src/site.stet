@@ -109,9 +109,16 @@ pub fn Site.survey(self) -> Survey {
   Survey { plan: @plan, squares, now: Clock.now() }
 }
 
+fn Site.lock_path(self, name: Str) -> Path { "{@folder}/locks/{name}" }
+
 // Files are locked, and not folders, since a folder's lock doesn't reach other machines on NFS.
 fn Site.lock(self, name: Str, create: Bool) -> io.File {
-  file = io.open_to_write("{@folder}/locks/{name}", create: create, durable: false)
+  claim if succeeds { result.name == @lock_path(name).display() }
+  claim if succeeds {
+    any io.File.lock(file, _, is_shared) returned _ { file.name == result.name and not is_shared }
+  }
+
+  file = io.open_to_write(@lock_path(name), create: create, durable: false)
   file.lock(@patience) catch io.Error { reason: :busy, .. } { fail Busy { lock: file.name } }
   file
 }
@@ -124,6 +131,8 @@ pub fn Site.lock_rig(self, rig: Name) -> io.File {
 // A lock file that has gone isn't made again, because someone may still hold the old one.
 fn Site.lock_square(self, square: Square) -> io.File {
   claim if succeeds { io.File.lock(shared: false) returned _ }
+  claim if succeeds { result.name == @lock_path(file_name(square)).display() }
+  claim before io.open_to_write(_, create, _) { not create }
 
   @lock(file_name(square), create: false)
 }
@@ -147,6 +156,20 @@ pub type Area {
 
 pub fn Site.lock_area(self, pile: Pile) -> Area {
   claim before Site.read_square(_, wanted, _) { Site.lock_square(square: wanted) returned _ }
+
+  // The Area keeps every lock that was taken.
+  claim if succeeds {
+    every Site.lock_square(_, _) returned taken {
+      result.locks.any(kept => kept.name == taken.name)
+    }
+  }
+
+  // Every command takes its locks in the same order, so two never wait for each other.
+  claim before Site.lock_square(_, next) {
+    every Site.lock_square(_, earlier) returned _ {
+      (earlier.column, earlier.row) < (next.column, next.row)
+    }
+  }
 
   // The folder that holds the squares is synced after the last of them has been read.
   claim if succeeds {
