@@ -3,7 +3,7 @@ import ./choice
 import ./map { squared_distance }
 import ./piles { Name, Pile, Position }
 import ./reports { Report }
-import ./site { Receipt, Site }
+import ./site { Receipt, Site, is_saved_and_clear }
 import ./survey { Reach }
 import ./zones { Obstacle }
 
@@ -24,6 +24,10 @@ pub fn Reply.may_drill(self) -> Bool { self is :granted(_) | :granted_before(_) 
 // A rig holds one unreported claim at a time. So a crew whose command died before it answered can
 // ask again, and learns which pile it has.
 pub fn request(site: Site, rig: Name, wish: Wish) -> Reply {
+  claim if succeeds and result is :granted(pile) | :granted_before(pile) {
+    is_saved_and_clear(pile, rig) and if wish is :exactly(wanted) { pile == wanted }
+  }
+
   _turn = site.lock_rig(rig)
   loop {
     seen = site.survey()
@@ -53,6 +57,10 @@ pub fn request(site: Site, rig: Name, wish: Wish) -> Reply {
 }
 
 fn try_pile(site: Site, rig: Name, pile: Pile) -> Reply {
+  claim if succeeds and result is :granted(given) | :granted_before(given) {
+    given == pile and is_saved_and_clear(pile, rig)
+  }
+
   area = site.lock_area(pile)
   (position, now) = (area.position, area.now)
   match area.claim_for(rig) {

@@ -10,7 +10,7 @@ import ./piles { Name }
 import ./plan { NoSuchPile, Plan, RepeatedName }
 import ./reports { Report }
 import ./sheets { BadSheet }
-import ./site { Busy, Damaged, Refused, Site }
+import ./site { Busy, Damaged, Refused, Site, is_saved_and_clear }
 import ./survey { Reach }
 import ./wording
 
@@ -119,7 +119,19 @@ fn wish(site_plan: Plan, name: Name?, options: Claim) -> Wish {
   }
 }
 
+// The pile that this text names is saved for the rig, and is clear. If the crew asked for a pile by
+// name, it's that one.
+spec fn is_true_grant(text: [u8], wanted: Name?, rig: Name) -> Bool {
+  last claims.request returned reply
+    and reply is :granted(pile) | :granted_before(pile)
+    and wording.announces(text, pile, rig)
+    and is_saved_and_clear(pile, rig)
+    and (wanted is none or wanted == pile.name)
+}
+
 fn claim_pile(site: Site, name: Name?, options: Claim) -> Answer {
+  claim if succeeds and result.outcome is :done { is_true_grant(result.text, name, options.rig) }
+
   reply = claims.request(site, options.rig, wish(site.plan, name, options))
   outcome: Outcome = if reply.may_drill() { :done } else { :refused }
   Answer { outcome, text: wording.reply_text(reply, options.rig) }
@@ -160,6 +172,17 @@ fn complain(outcome: Outcome, message: Str) -> u8 {
 }
 
 fn main() -> u8 {
+  // Crews drill on exit code 0.
+  claim if result == 0 {
+    after cli.read<Options>(_, _, _, _, _) returned options {
+      if options.command is :claim(wanted, request) {
+        last io.write_stdout(text) returned _ and is_true_grant(text, wanted, request.rig)
+      }
+    }
+  }
+
+  claim io.write_stdout.calls.size <= 1
+
   options = cli.read<Options>("pileclaim") catch e { return cli.report(e) }
   answer = run(options) catch failure {
     return match failure {

@@ -250,9 +250,21 @@ pub fn Area.obstacles(self) -> List<Obstacle> {
   zones.obstacles(@spacing, @neighbors, @position.pile.center, @now)
 }
 
-spec fn Area.is_free(self) -> Bool {
-  @position.state is :planned
-    and every other in @neighbors { not forbids(@spacing, other, @position.pile.center, @now) }
+spec fn Area.is_clear(self) -> Bool {
+  every other in @neighbors { not forbids(@spacing, other, @position.pile.center, @now) }
+}
+
+spec fn Area.is_free(self) -> Bool { @position.state is :planned and @is_clear() }
+
+// What a crew needs before it drills: the latest save succeeded, and it was this rig's claim on
+// this pile, which was nobody else's and was outside every zone.
+pub spec fn is_saved_and_clear(pile: Pile, rig: Name) -> Bool {
+  last Area.save(area, state) returned _
+    and area.position.pile == pile
+    and state is :claimed(work)
+    and work.rig == rig
+    and (area.position.state is :planned or area.position.state == state)
+    and area.is_clear()
 }
 
 // Every change is one pile's, so it replaces one file, and a crash can't leave half of it.
@@ -296,6 +308,10 @@ pub fn Area.claim_for(take self, rig: Name) -> Verdict {
   claim if fails { Area.save failed }
   claim if succeeds and result is :granted | :still_held(_) {
     any Area.save(_, state) returned _ { state is :claimed(work) and work.rig == rig }
+  }
+
+  claim if succeeds and result is :granted | :still_held([]) {
+    is_saved_and_clear(old @position.pile, rig)
   }
 
   in_the_way = @obstacles()

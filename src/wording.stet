@@ -78,12 +78,21 @@ fn obstacle_lines(in_the_way: [Obstacle]) -> Text {
     .join("")
 }
 
+pub spec fn announces(text: [u8], pile: Pile, rig: Name) -> Bool {
+  opaque
+  text.starts_with("claimed {pile.name} for {rig} at ")
+}
+
 fn claim_line(pile: Pile, rig: Name) -> Text {
+  claim announces(result, pile, rig)
+
   place = "x {meters_text(pile.center.x)}, y {meters_text(pile.center.y)}"
   "claimed {pile.name} for {rig} at {place}\n"
 }
 
 pub fn reply_text(reply: Reply, rig: Name) -> Text {
+  claim if reply is :granted(pile) | :granted_before(pile) { announces(result, pile, rig) }
+
   match reply {
     :granted(pile) => claim_line(pile, rig)
     :granted_before(pile) =>
