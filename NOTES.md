@@ -41,3 +41,4 @@
   can be a moment out of date. A claim is always checked again under the locks.
 - A damaged square stops every claim and `status`, but only the reports in or next to that square.
 - Times are printed in UTC.
+- `claim --help` prints its help but exits with 2, since 0 from `claim` means that a crew may drill.

@@ -183,7 +183,17 @@ fn main() -> u8 {
 
   claim io.write_stdout.calls.size <= 1
 
-  options = cli.read<Options>("pileclaim") catch e { return cli.report(e) }
+  // Nor does it exit with 0 for its help, which a pile named -h would ask for.
+  claim if result == 0 {
+    cli.read<Options> returned _
+      or any cli.read<Options>(_, _, _, _, _) failed stop { stop.command != "claim" }
+  }
+
+  options = cli.read<Options>("pileclaim", prints_help: false) catch stop {
+    exit_code = cli.report(stop)
+    return if stop.command == "claim" { Outcome.bad_input.exit_code } else { exit_code }
+  }
+
   answer = run(options) catch failure {
     return match failure {
       BadInput(bad) => complain(:bad_input, bad.message)

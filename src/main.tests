@@ -376,6 +376,20 @@ test "a request has to say one thing" with scenarios {
   })
 }
 
+test "a claim that only prints its help doesn't tell a crew to drill" with scenarios {
+  with_site(() => {
+    for words in ["--help", "-h --rig red", "B --rig red -h"] {
+      reply = run_command("site claim {words}")
+      expect reply.exit_code == 2 and reply.stdout.starts_with("usage: pileclaim SITE claim")
+    }
+
+    for words in ["--help", "site poured --help"] {
+      reply = run_command(words)
+      expect reply.exit_code == 0 and reply.stdout.starts_with("usage: pileclaim")
+    }
+  })
+}
+
 test "a crew that loses a race for the best pile gets the next one" with scenarios {
   first = "site claim --rig red --near C"
   with_site(() => check_together(first, "site claim --rig {each("red", "blue")} --near C"))
