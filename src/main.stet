@@ -10,7 +10,7 @@ import ./piles { Name }
 import ./plan { NoSuchPile, Plan, RepeatedName }
 import ./reports { Report }
 import ./sheets { BadSheet }
-import ./site { Busy, Damaged, Refused, Site, is_saved_and_clear }
+import ./site { Busy, Damaged, Refused, Site, is_recorded, is_saved_and_clear }
 import ./survey { Reach }
 import ./wording
 
@@ -23,6 +23,18 @@ claim never uses files except [
   site.Site.sync_squares,
   site.Area.save,
 ]
+
+// A claim is only ever freed by the command `untouched`, for that pile and from the rig that has
+// it.
+claim before site.Area.save(area, state) {
+  if state is :planned and area.position.state is :claimed(work) {
+    any cli.read<Options>(_, _, _, _, _) returned options {
+      options.command is :untouched(pile, news)
+        and pile == area.position.pile.name
+        and news.rig == work.rig
+    }
+  }
+}
 
 // Lets drilling crews claim piles, and keeps them clear of each other and of fresh concrete.
 data Options {
@@ -138,6 +150,8 @@ fn claim_pile(site: Site, name: Name?, options: Claim) -> Answer {
 }
 
 fn record(site: Site, name: Name, report: Report) -> Answer {
+  claim if succeeds and result.outcome is :done { is_recorded(name, report) }
+
   receipt = claims.report(site, site.plan.pile(name), report) catch Refused(refused) {
     return Answer { outcome: :refused, text: wording.refusal_text(refused) }
   }
@@ -183,7 +197,20 @@ fn main() -> u8 {
 
   claim io.write_stdout.calls.size <= 1
 
-  // Nor does it exit with 0 for its help, which a pile named -h would ask for.
+  // A report exits with 0 only if what the crew typed has been saved.
+  claim if result == 0 {
+    after cli.read<Options>(_, _, _, _, _) returned options {
+      match options.command {
+        :bored(pile, news) => is_recorded(pile, Report { rig: news.rig, finding: :bored })
+        :poured(pile, news) =>
+          is_recorded(pile, Report { rig: news.rig, finding: :poured(news.ended) })
+        :untouched(pile, news) => is_recorded(pile, Report { rig: news.rig, finding: :untouched })
+        :init(_) | :claim(_, _) | :status => true
+      }
+    }
+  }
+
+  // `claim` doesn't exit with 0 for its help, which a pile named -h would ask for.
   claim if result == 0 {
     cli.read<Options> returned _
       or any cli.read<Options>(_, _, _, _, _) failed stop { stop.command != "claim" }

@@ -247,6 +247,27 @@ test "a pour that's reported twice keeps its first end, and says so" with scenar
   })
 }
 
+test "a pour with an impossible end is refused, and changes nothing" with scenarios {
+  with_site(() => {
+    run_all(["claim B --rig red", "bored B --rig red"])
+    set_clock(noon + 2h)
+    pour = "site poured B --rig red --ended"
+    expect run_command("{pour} 2027-01-15T14:00:01Z")
+      == refuses(["not recorded: B is bored by red. A pour can't be reported before it has ended"])
+    expect run_command("{pour} 2027-01-15T11:59:59Z") == refuses([
+      "not recorded: B is bored by red. The pour would end before its work began at 2027-01-15T12:00:00Z. Add --unclaimed if it did",
+    ])
+
+    run_all(["poured B --rig red --ended 2027-01-15T13:00:00Z"])
+    recorded = run_command("site status")
+    expect run_command("{pour} 2027-01-15T12:59:59Z --unclaimed") == refuses([
+      "not recorded: B is poured by red, ended 2027-01-15T13:00:00Z. A pour's end can only be corrected to a later time",
+    ])
+
+    expect run_command("site status") == recorded
+  })
+}
+
 test "a corrected pour warns of a claim that it now reaches" with scenarios {
   with_site(() => {
     run_all(["poured B --rig red --unclaimed --ended 2027-01-14T12:00:00Z", "claim A --rig blue"])

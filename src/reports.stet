@@ -27,6 +27,22 @@ pub spec fn keeps_ground_safe(was: State, next: State) -> Bool {
   }
 }
 
+// Whether `next` says what the crew reported. A pour ends when the crew says, or else when it's
+// first reported, and never in the future.
+pub spec fn is_as_reported(was: State, next: State, report: Report, now: Moment) -> Bool {
+  match report.finding {
+    :untouched => next is :planned
+    :bored => next is :bored(work) and work.rig == report.rig
+    :poured(ended) => next is :poured(pour)
+      and pour.rig == report.rig
+      and if ended is some(time) {
+        pour.ended == time and time <= now
+      } else {
+        if was is :poured(_) { next == was } else { pour.ended == now }
+      }
+  }
+}
+
 // A report that's sent again changes nothing, so a crew can repeat one whose answer it never saw.
 pub fn apply(state: State, report: Report, now: Moment) -> State {
   claim if succeeds {
@@ -35,15 +51,20 @@ pub fn apply(state: State, report: Report, now: Moment) -> State {
 
   claim if state.rig() is some(rig) and rig != report.rig { fails }
   claim if succeeds { (result is :planned) == (report.finding is :untouched) }
+  claim if succeeds { is_as_reported(state, result, report, now) }
 
-  // A pour ends when the crew says, or else when it's first reported, and never in the future.
-  claim if succeeds and report.finding is :poured(ended) {
-    result is :poured(pour)
-      and if ended is some(time) {
-        pour.ended == time and time <= now
-      } else {
-        if state is :poured(_) { result == state } else { pour.ended == now }
-      }
+  // A crew can always report its own hole or pour, so it's never left with work that it can't end.
+  claim if state is :claimed(work) | :bored(work) and work.rig == report.rig {
+    match report.finding {
+      :bored => succeeds
+      :poured(ended) => if work.since <= (ended else now) <= now { succeeds }
+      :untouched => succeeds == (state is :claimed(_))
+    }
+  }
+
+  // Work without a claim can always be recorded, so that others are kept away from it.
+  claim if state is :planned and report.is_unclaimed {
+    fails == (report.finding is :poured(some(ended)) and ended > now)
   }
 
   if state.rig() is some(rig) and rig != report.rig { fail Refusal.other_rig }

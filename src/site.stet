@@ -16,7 +16,7 @@ import system
 import ./map { Square, are_closer }
 import ./piles { Name, Pile, Position, State, Work }
 import ./plan { Design, Plan }
-import ./reports { Refusal, Report, keeps_ground_safe }
+import ./reports { Refusal, Report, is_as_reported, keeps_ground_safe }
 import ./spacing { Spacing }
 import ./survey { Survey }
 import ./zones { Obstacle, forbids }
@@ -340,9 +340,17 @@ pub data Receipt {
   endangered: List<Position>,
 }
 
+// The latest save succeeded, and gave the pile of this name the state that its crew reported.
+pub spec fn is_recorded(pile: Name, report: Report) -> Bool {
+  last Area.save(area, state) returned _
+    and area.position.pile.name == pile
+    and is_as_reported(area.position.state, state, report, area.now)
+}
+
 // This saves even if nothing has changed, since an earlier try may have failed to sync.
 pub fn Area.record(take self, report: Report) -> Receipt {
   claim if succeeds { Area.save(state: result.position.state) returned _ }
+  claim if succeeds { is_recorded(old @position.pile.name, report) }
   claim before Area.save(area, state) {
     if state is :planned and area.position.state is :claimed(work) {
       report.finding is :untouched and report.rig == work.rig
