@@ -25,6 +25,10 @@ pub State is Json { tag = :member("is") }
 
 pub fn State.is_active(self) -> Bool { self is :claimed(_) | :bored(_) }
 
+pub spec fn State.is_claim_of(self, rig: Name) -> Bool {
+  self is :claimed(work) and work.rig == rig
+}
+
 pub fn State.rig(self) -> Name? {
   match self {
     :planned => none

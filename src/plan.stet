@@ -17,12 +17,23 @@ pub type Plan {
   pub readonly side: Distance,                    // of a map square
   pub readonly squares: Map<Square, List<Pile>>,  // only those that have a pile
 }
-  // No zone reaches past the next square.
+  // No zone reaches past the next square, and the widest is as wide as one.
   claim every row in @spacing.rows { row.distance <= @side }
+  claim any row in @spacing.rows { row.distance == @side }
+
+  // A name stands for one pile.
+  claim every later in 0..@piles.size, earlier in 0..later {
+    @piles[earlier].name != @piles[later].name
+  }
 
   // Each pile is listed in its square.
   claim every pile in @piles {
     @squares.get(pile.center.square(@side)) is some(listed) and listed.has(pile)
+  }
+
+  // A square lists its own piles, each once, and no others.
+  claim every square, listed in @squares {
+    listed == @piles.filter(pile => pile.center.square(@side) == square)
   }
 
 pub fn Plan.new(design: Design) -> Plan {
@@ -32,7 +43,13 @@ pub fn Plan.new(design: Design) -> Plan {
 
   side = design.spacing.widest()
   var names = Set<Name>(), squares = Map<Square, List<Pile>>()
-  for pile in design.piles {
+  for done, pile in design.piles {
+    // Without this, the proof takes a long search.
+    invariant every square: Square {
+      (squares.get(square) else [])
+        == design.piles[..done].filter(other => other.center.square(side) == square)
+    }
+
     if names.has(pile.name) { fail RepeatedName { name: pile.name } }
     names.add(pile.name)
     squares.get_or_insert(pile.center.square(side), []).push(pile)

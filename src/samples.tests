@@ -27,5 +27,5 @@ pub fn with_survey(positions: [Position], look: fn(Survey)) {
     squares.get_or_insert(position.pile.center.square(plan.side), []).push(position)
   }
 
-  look(Survey { plan, squares, now: noon })
+  look(Survey(plan, squares, noon))
 }

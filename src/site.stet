@@ -19,7 +19,7 @@ import ./plan { Design, Plan }
 import ./reports { Refusal, Report, is_as_reported, keeps_ground_safe }
 import ./spacing { Spacing }
 import ./survey { Survey }
-import ./zones { Obstacle, forbids }
+import ./zones { Ground, Obstacle, forbids }
 
 pub data Damaged { file: Text, reason: Text }
 pub data Busy { lock: Text }
@@ -104,9 +104,17 @@ fn Site.read_square(self, square: Square, piles: [Pile]) -> List<Position> {
 // This takes no locks, so that a stuck command can't hide the site from everyone. Each square is
 // whole, since its file is replaced in one step, but any of them may be out of date at once.
 pub fn Site.survey(self) -> Survey {
+  claim if succeeds { identical(result.plan, @plan) }
+  claim if succeeds { last Clock.now returned time and time == result.now }
+  claim if succeeds {
+    every square, positions in result.squares {
+      any Site.read_square(_, from, _) returned found { from == square and found == positions }
+    }
+  }
+
   var squares = Map<Square, List<Position>>()
   for square, piles in @plan.squares { squares[square] = @read_square(square, piles) }
-  Survey { plan: @plan, squares, now: Clock.now() }
+  Survey(@plan, squares, Clock.now())
 }
 
 fn Site.lock_path(self, name: Str) -> Path { "{@folder}/locks/{name}" }
@@ -250,11 +258,11 @@ pub fn Area.obstacles(self) -> List<Obstacle> {
   zones.obstacles(@spacing, @neighbors, @position.pile.center, @now)
 }
 
-spec fn Area.is_clear(self) -> Bool {
-  every other in @neighbors { not forbids(@spacing, other, @position.pile.center, @now) }
+pub spec fn Area.ground(self) -> Ground {
+  Ground { spacing: @spacing, others: @neighbors, point: @position.pile.center }
 }
 
-spec fn Area.is_free(self) -> Bool { @position.state is :planned and @is_clear() }
+spec fn Area.is_free(self) -> Bool { @position.state is :planned and @ground().is_clear(@now) }
 
 // What a crew needs before it drills: the latest save succeeded, and it was this rig's claim on
 // this pile, which was nobody else's and was outside every zone.
@@ -264,7 +272,7 @@ pub spec fn is_saved_and_clear(pile: Pile, rig: Name) -> Bool {
     and state is :claimed(work)
     and work.rig == rig
     and (area.position.state is :planned or area.position.state == state)
-    and area.is_clear()
+    and area.ground().is_clear(area.now)
 }
 
 // Every change is one pile's, so it replaces one file, and a crash can't leave half of it.

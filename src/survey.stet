@@ -1,47 +1,119 @@
 // A look at the whole site at one moment. It's taken without locks, so it can advise a crew or
 // turn one away, but never grants a claim.
+part proofs/survey
+
 import ./choice { Prospect }
-import ./map { Meters, Point, Square, squared_distance }
+import ./map { Meters, Point, Square, are_closer, squared_distance }
 import ./piles { Name, Pile, Position }
 import ./plan { Plan }
-import ./zones { Obstacle }
+import ./zones { Ground, Obstacle }
 
 // How far a rig will go. The top of the range crosses the whole map.
 pub type Reach = Meters where 0 <= it <= 3_000_000_000, "must be from 0 to three billion"
 
-pub data Survey { plan: read Plan, squares: Map<Square, List<Position>>, now: Moment }
+pub type Survey {
+  pub readonly plan: read Plan,
+  pub readonly squares: Map<Square, List<Position>>,
+  pub readonly now: Moment,
+}
+  claim covers(@squares, @plan)
+
+// Whether there's a record for each pile that the plan has in each square, and for no other.
+pub spec fn covers(squares: Map<Square, List<Position>>, plan: Plan) -> Bool {
+  every square: Square {
+    (squares.get(square) else []).map(position => position.pile)
+      == (plan.squares.get(square) else [])
+  }
+}
+
+pub fn Survey.new(plan: Plan, take squares: Map<Square, List<Position>>, now: Moment) -> Survey {
+  proved require covers(squares, plan)
+
+  Survey { plan, squares, now }
+}
+
+// What the survey says of a pile.
+spec fn Survey.record(self, pile: Pile) -> Position {
+  listed = @squares.get(pile.center.square(@plan.side)) else []
+  Position { pile, state: listed.first_where(other => other.pile == pile)?.state else :planned }
+}
+
+// The whole site as one list. Claims are about this, so they don't depend on the map squares.
+pub spec fn Survey.records(self) -> [Position] { @plan.piles.map(pile => @record(pile)) }
 
 // In the order of the engineer's list.
 pub fn Survey.positions(self) -> List<Position> {
+  claim result == @records()
+
+  proof @squares_hold_the_records()
   var by_name = Map<Text, Position>()
   for _, positions in @squares {
+    invariant @are_records(by_name)
+
     for position in positions { by_name[position.pile.name] = position }
   }
 
   @plan.piles.map(pile => by_name.get(pile.name) else panic("every square was read"))
 }
 
-// The other piles that are near enough to block this one, or to be blocked by it.
+// Whether another pile is near enough to block this one, or to be blocked by it. Two piles at the
+// same place are.
+spec fn Survey.is_neighbor(self, other: Pile, pile: Pile) -> Bool {
+  other != pile and are_closer(other.center, pile.center, @plan.side)
+}
+
 fn Survey.neighbors(self, pile: Pile) -> List<Position> {
+  // The nine squares give each of the site's records that's near enough, once, and no other.
+  claim is_permutation(result, @records().filter(other => @is_neighbor(other.pile, pile)))
+
   var found = List<Position>()
-  for square in pile.center.squares_around(@plan.side) {
-    for other in @squares.get(square) else continue {
+  around = pile.center.squares_around(@plan.side)
+  for done, square in around {
+    invariant found == @gathered(around[..done], pile)
+
+    spec earlier = found
+    listed = @squares.get(square) else continue
+    for at, other in listed {
+      invariant found == earlier + listed[..at].filter(each => @is_neighbor(each.pile, pile))
+
       if other.pile.center.is_closer(pile.center, @plan.side) and other.pile != pile {
         found.push(other)
       }
     }
   }
 
+  proof @nine_squares_have_all_neighbors(around, pile)
   found
 }
 
+// A pile among all the others on the site, however far away they are.
+pub spec fn Survey.ground(self, pile: Pile) -> Ground {
+  others = @records().filter(other => other.pile != pile)
+  Ground { spacing: @plan.spacing, others, point: pile.center }
+}
+
 pub fn Survey.obstacles(self, pile: Pile) -> List<Obstacle> {
+  claim @ground(pile).is_blocked_by(result, @now)
+
   zones.obstacles(@plan.spacing, @neighbors(pile), pile.center, @now)
 }
 
 // The pile that this rig has claimed and not yet reported on.
 pub fn Survey.held_by(self, rig: Name) -> Pile? {
+  claim if result is some(pile) {
+    any held in @records() { held.pile == pile and held.state.is_claim_of(rig) }
+  }
+
+  claim if result is none {
+    every other in @records() { not other.state.is_claim_of(rig) }
+  }
+
+  proof @squares_hold_the_records()
   for _, positions in @squares {
+    invariant every square, listed in @squares {
+      _rest.has(square) or every other in listed { not other.state.is_claim_of(rig) }
+    }
+
     for position in positions {
       if position.state is :claimed(work) and work.rig == rig { return position.pile }
     }

@@ -21,6 +21,23 @@ const end_of_time = Moment.from_seconds(576_460_752_303)
 // A pile that's in the way. `until` is none for active work, whose end nobody knows.
 pub data Obstacle { source: Position, until: Moment? }
 
+// For claims: a point where a crew wants to drill, and the other piles that may be in its way.
+pub spec data Ground { spacing: Spacing, others: List<Position>, point: Point }
+
+pub spec fn Ground.is_clear(self, time: Moment) -> Bool {
+  every other in @others { not forbids(@spacing, other, @point, time) }
+}
+
+// Whether the list names all the piles that are in the way, and no others.
+pub spec fn Ground.is_blocked_by(self, in_the_way: [Obstacle], now: Moment) -> Bool {
+  (every found in in_the_way {
+    @others.has(found.source) and forbids(@spacing, found.source, @point, now)
+  })
+    and every other in @others {
+      if forbids(@spacing, other, @point, now) { in_the_way.any(found => found.source == other) }
+    }
+}
+
 pub fn obstacle(spacing: Spacing, source: Position, point: Point, now: Moment) -> Obstacle? {
   claim (result is not none) == forbids(spacing, source, point, now)
   claim if result is some(found) { found.source == source }
@@ -48,7 +65,9 @@ pub fn obstacles(
     if forbids(spacing, other, point, now) { result.any(found => found.source == other) }
   }
 
-  claim every found in result { forbids(spacing, found.source, point, now) }
+  claim every found in result {
+    others.has(found.source) and forbids(spacing, found.source, point, now)
+  }
 
   others.filter_map(other => obstacle(spacing, other, point, now))
 }
