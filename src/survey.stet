@@ -6,7 +6,7 @@ import ./choice { Prospect }
 import ./map { Meters, Point, Square, are_closer, squared_distance }
 import ./piles { Name, Pile, Position }
 import ./plan { Plan }
-import ./zones { Ground, Obstacle }
+import ./zones { Ground, Obstacle, forbids }
 
 // How far a rig will go. The top of the range crosses the whole map.
 pub type Reach = Meters where 0 <= it <= 3_000_000_000, "must be from 0 to three billion"
@@ -95,7 +95,9 @@ pub spec fn Survey.ground(self, pile: Pile) -> Ground {
 pub fn Survey.obstacles(self, pile: Pile) -> List<Obstacle> {
   claim @ground(pile).is_blocked_by(result, @now)
 
-  zones.obstacles(@plan.spacing, @neighbors(pile), pile.center, @now)
+  neighbors = @neighbors(pile)
+  proof @only_neighbors_forbid(neighbors, pile)
+  zones.obstacles(@plan.spacing, neighbors, pile.center, @now)
 }
 
 // The pile that this rig has claimed and not yet reported on.
@@ -122,9 +124,25 @@ pub fn Survey.held_by(self, rig: Name) -> Pile? {
   none
 }
 
+// How many remaining piles a claim on this one would put out of reach.
+pub spec fn Survey.blocked_by(self, pile: Pile) -> Int {
+  @records().count(other => other.state is :planned and @is_neighbor(other.pile, pile))
+}
+
+spec fn Survey.agrees_with(self, prospect: Prospect, rig_at: Point) -> Bool {
+  prospect.is_clear == @ground(prospect.pile).is_clear(@now)
+    and @ground(prospect.pile).opens_at(prospect.opening, @now)
+    and prospect.blocks == @blocked_by(prospect.pile)
+    and prospect.squared_distance == squared_distance(prospect.pile.center, rig_at)
+}
+
 fn Survey.prospect(self, pile: Pile, rig_at: Point) -> Prospect {
+  claim result.pile == pile and @agrees_with(result, rig_at)
+
   neighbors = @neighbors(pile)
   in_the_way = zones.obstacles(@plan.spacing, neighbors, pile.center, @now)
+  prove in_the_way == @obstacles(pile)
+  proof @ground(pile).opens_with_last_obstacle(in_the_way, @now)
   Prospect {
     pile,
     is_clear: in_the_way.is_empty(),
@@ -134,11 +152,35 @@ fn Survey.prospect(self, pile: Pile, rig_at: Point) -> Prospect {
   }
 }
 
+pub spec fn Survey.is_planned(self, pile: Pile) -> Bool {
+  @records().has(Position { pile, state: :planned })
+}
+
 pub fn Survey.remaining(self) -> List<Pile> {
+  claim every pile in result { @is_planned(pile) }
+  claim every pile in @plan.piles {
+    if @is_planned(pile) { result.has(pile) }
+  }
+
   @positions().filter(position => position.state is :planned).map(position => position.pile)
 }
 
+// Whether the pile is planned, and the rig would go that far for it.
+pub spec fn Survey.is_nearby(self, pile: Pile, rig_at: Point, within: Reach) -> Bool {
+  east = pile.center.x.units - rig_at.x.units
+  north = pile.center.y.units - rig_at.y.units
+  @is_planned(pile) and east * east + north * north <= within.units * within.units
+}
+
 pub fn Survey.prospects(self, rig_at: Point, within: Reach) -> List<Prospect> {
+  claim every prospect in result {
+    @is_nearby(prospect.pile, rig_at, within) and @agrees_with(prospect, rig_at)
+  }
+
+  claim every pile in @plan.piles {
+    if @is_nearby(pile, rig_at, within) { result.any(prospect => prospect.pile == pile) }
+  }
+
   limit = i128(within.units) * i128(within.units)
   @remaining()
     .filter(pile => squared_distance(pile.center, rig_at) <= limit)

@@ -21,6 +21,17 @@ const end_of_time = Moment.from_seconds(576_460_752_303)
 // A pile that's in the way. `until` is none for active work, whose end nobody knows.
 pub data Obstacle { source: Position, until: Moment? }
 
+// Whether the pile is in the way until just the time that's given, or with none, for good.
+pub spec fn Obstacle.ends_as_told(self, spacing: Spacing, point: Point) -> Bool {
+  every time: Moment {
+    if @until is some(until) and until <= time {
+      until >= end_of_time or not forbids(spacing, @source, point, time)
+    } else {
+      forbids(spacing, @source, point, time)
+    }
+  }
+}
+
 // For claims: a point where a crew wants to drill, and the other piles that may be in its way.
 pub spec data Ground { spacing: Spacing, others: List<Position>, point: Point }
 
@@ -28,14 +39,28 @@ pub spec fn Ground.is_clear(self, time: Moment) -> Bool {
   every other in @others { not forbids(@spacing, other, @point, time) }
 }
 
-// Whether the list names all the piles that are in the way, and no others.
+// Whether the list names all the piles that are in the way and no others, each with its true end.
 pub spec fn Ground.is_blocked_by(self, in_the_way: [Obstacle], now: Moment) -> Bool {
   (every found in in_the_way {
-    @others.has(found.source) and forbids(@spacing, found.source, @point, now)
+    @others.has(found.source)
+      and forbids(@spacing, found.source, @point, now)
+      and found.ends_as_told(@spacing, @point)
   })
     and every other in @others {
       if forbids(@spacing, other, @point, now) { in_the_way.any(found => found.source == other) }
     }
+}
+
+// Whether this is the first moment from now on at which the ground is clear. It's none if waiting
+// alone never clears it.
+pub spec fn Ground.opens_at(self, opening: Moment?, now: Moment) -> Bool {
+  if opening is some(first) {
+    now <= first and (first >= end_of_time or @is_clear(first)) and every time: Moment {
+      if now <= time < first { not @is_clear(time) }
+    }
+  } else {
+    every time: Moment { not @is_clear(time) }
+  }
 }
 
 pub fn obstacle(spacing: Spacing, source: Position, point: Point, now: Moment) -> Obstacle? {
@@ -47,6 +72,8 @@ pub fn obstacle(spacing: Spacing, source: Position, point: Point, now: Moment) -
   claim if result?.until is some(until) and until < end_of_time {
     every time: Moment { forbids(spacing, source, point, time) == (time < until) }
   }
+
+  claim if result is some(found) { found.ends_as_told(spacing, point) }
 
   if source.state is :planned { return none }
   wait = try spacing.wait_between(source.pile.center, point)
@@ -69,6 +96,8 @@ pub fn obstacles(
     others.has(found.source) and forbids(spacing, found.source, point, now)
   }
 
+  claim every found in result { found.ends_as_told(spacing, point) }
+
   others.filter_map(other => obstacle(spacing, other, point, now))
 }
 
@@ -79,11 +108,17 @@ pub fn opening(in_the_way: [Obstacle], now: Moment) -> Moment? {
     every found in in_the_way { found.until is some(until) and until <= time }
   }
 
+  claim if result is some(time) { now <= time }
   claim if result is some(time) { time == now or in_the_way.any(found => found.until == time) }
 
   var latest = now
   for found in in_the_way { latest = max(latest, try found.until) }
   latest
+}
+
+pub proof fn Ground.opens_with_last_obstacle(self, in_the_way: [Obstacle], now: Moment) {
+  require @is_blocked_by(in_the_way, now)
+  claim @opens_at(opening(in_the_way, now), now)
 }
 
 // The circle to keep clear around a pile, and when it next shrinks. That's none for active work.

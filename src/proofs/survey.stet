@@ -106,3 +106,11 @@ proof fn Survey.nine_squares_have_all_neighbors(self, around: [Square], pile: Pi
     }
   }
 }
+
+proof fn Survey.only_neighbors_forbid(self, neighbors: [Position], pile: Pile) {
+  require is_permutation(neighbors, @records().filter(other => @is_neighbor(other.pile, pile)))
+  claim every other in neighbors { @ground(pile).others.has(other) }
+  claim every other in @ground(pile).others {
+    if forbids(@plan.spacing, other, pile.center, @now) { neighbors.has(other) }
+  }
+}
