@@ -6,9 +6,7 @@ import ./samples { at, bored, noon, poured, with_survey }
 fn pick(positions: [Position], within: survey.Reach) -> Text {
   var name = "none"
   with_survey(positions, seen => {
-    if best(seen.prospects(positions[0].pile.center, within)) is some(chosen) {
-      name = chosen.pile.name
-    }
+    if seen.best(positions[0].pile.center, within) is some(chosen) { name = chosen.pile.name }
   })
 
   name

@@ -1,10 +1,9 @@
 // Carries out a rig's requests and reports, each in that rig's turn.
-import ./choice
-import ./map { squared_distance }
+import ./map { Point, squared_distance }
 import ./piles { Name, Pile, Position }
 import ./reports { Report }
 import ./site { Receipt, Site, is_saved_and_clear }
-import ./survey { Reach }
+import ./survey { Reach, Survey }
 import ./zones { Obstacle }
 
 pub type Wish = exactly(Pile) | near(rig_at: Pile, within: Reach)
@@ -21,11 +20,38 @@ pub type Reply =
 
 pub fn Reply.may_drill(self) -> Bool { self is :granted(_) | :granted_before(_) }
 
+// What a crew that asks for a nearby pile is owed: the best one that's clear, or else the earliest
+// known opening and the piles responsible.
+spec fn Reply.is_fair(self, seen: Survey, rig_at: Point, within: Reach) -> Bool {
+  match self {
+    :granted(pile) | :granted_before(pile) => seen.is_best(pile, rig_at, within)
+    :blocked(pile, in_the_way, opening) => seen.is_closed_until(opening, rig_at, within)
+      and seen.is_nearby(pile, rig_at, within)
+      and seen.ground(pile).opens_at(opening, seen.now)
+      and seen.ground(pile).is_blocked_by(in_the_way, seen.now)
+    :none_nearby(_, nearest) => seen.is_planned(nearest)
+      and every pile in seen.plan.piles { not seen.is_nearby(pile, rig_at, within) }
+    :none_left => every pile in seen.plan.piles { not seen.is_planned(pile) }
+    :endangered(_, _) | :holds_another(_) | :taken(_) => false
+  }
+}
+
 // A rig holds one unreported claim at a time. So a crew whose command died before it answered can
 // ask again, and learns which pile it has.
 pub fn request(site: Site, rig: Name, wish: Wish) -> Reply {
   claim if succeeds and result is :granted(pile) | :granted_before(pile) {
     is_saved_and_clear(pile, rig) and if wish is :exactly(wanted) { pile == wanted }
+  }
+
+  // A rig that was seen to hold a claim gets no other, and it's only looked for in the rig's turn.
+  claim before Site.survey(_) { Site.lock_rig(rig: rig) returned _ }
+  claim if succeeds and result is :granted(pile) | :granted_before(pile) {
+    last Site.survey returned seen and (seen.holds_nothing(rig) or seen.holds(rig, pile))
+  }
+
+  claim if succeeds and wish is :near(rig_at, within) {
+    last Site.survey returned seen
+      and if seen.holds_nothing(rig) { result.is_fair(seen, rig_at.center, within) }
   }
 
   _turn = site.lock_rig(rig)
@@ -39,7 +65,7 @@ pub fn request(site: Site, rig: Name, wish: Wish) -> Reply {
     match wish {
       :exactly(pile) => return try_pile(site, rig, pile)
       :near(rig_at, within) => {
-        best = choice.best(seen.prospects(rig_at.center, within)) else {
+        best = seen.best(rig_at.center, within) else {
           nearest = seen.remaining().min_by(pile => squared_distance(pile.center, rig_at.center))
           return :none_nearby(within, nearest else return :none_left)
         }

@@ -100,15 +100,17 @@ pub fn Survey.obstacles(self, pile: Pile) -> List<Obstacle> {
   zones.obstacles(@plan.spacing, neighbors, pile.center, @now)
 }
 
+pub spec fn Survey.holds_nothing(self, rig: Name) -> Bool {
+  every other in @records() { not other.state.is_claim_of(rig) }
+}
+
+pub spec fn Survey.holds(self, rig: Name, pile: Pile) -> Bool {
+  any held in @records() { held.pile == pile and held.state.is_claim_of(rig) }
+}
+
 // The pile that this rig has claimed and not yet reported on.
 pub fn Survey.held_by(self, rig: Name) -> Pile? {
-  claim if result is some(pile) {
-    any held in @records() { held.pile == pile and held.state.is_claim_of(rig) }
-  }
-
-  claim if result is none {
-    every other in @records() { not other.state.is_claim_of(rig) }
-  }
+  claim if result is some(pile) { @holds(rig, pile) } else { @holds_nothing(rig) }
 
   proof @squares_hold_the_records()
   for _, positions in @squares {
@@ -185,4 +187,39 @@ pub fn Survey.prospects(self, rig_at: Point, within: Reach) -> List<Prospect> {
   @remaining()
     .filter(pile => squared_distance(pile.center, rig_at) <= limit)
     .map(pile => @prospect(pile, rig_at))
+}
+
+// Whether this pile is nearby and clear, and no other such pile blocks fewer remaining ones.
+pub spec fn Survey.is_best(self, pile: Pile, rig_at: Point, within: Reach) -> Bool {
+  @is_nearby(pile, rig_at, within) and @ground(pile).is_clear(@now) and every other in @plan.piles {
+    if @is_nearby(other, rig_at, within) and @ground(other).is_clear(@now) {
+      @blocked_by(pile) <= @blocked_by(other)
+    }
+  }
+}
+
+// Whether no nearby pile is clear now, and waiting clears none before this opening.
+pub spec fn Survey.is_closed_until(self, opening: Moment?, rig_at: Point, within: Reach) -> Bool {
+  every pile in @plan.piles, time: Moment {
+    if @is_nearby(pile, rig_at, within) and time >= @now and @ground(pile).is_clear(time) {
+      time > @now and opening is some(first) and first <= time
+    }
+  }
+}
+
+// The pile to claim, or else the one to wait for.
+pub fn Survey.best(self, rig_at: Point, within: Reach) -> Prospect? {
+  claim if result is some(best) {
+    @is_nearby(best.pile, rig_at, within)
+      and @agrees_with(best, rig_at)
+      and if best.is_clear {
+        @is_best(best.pile, rig_at, within)
+      } else {
+        @is_closed_until(best.opening, rig_at, within)
+      }
+  } else {
+    every pile in @plan.piles { not @is_nearby(pile, rig_at, within) }
+  }
+
+  choice.best(@prospects(rig_at, within))
 }
