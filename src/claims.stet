@@ -2,7 +2,7 @@
 import ./map { Point, squared_distance }
 import ./piles { Name, Pile, Position }
 import ./reports { Report }
-import ./site { Receipt, Site, is_saved_and_clear }
+import ./site { Area, Receipt, Site, is_saved_and_clear }
 import ./survey { Reach, Survey }
 import ./zones { Obstacle }
 
@@ -36,6 +36,35 @@ spec fn Reply.is_fair(self, seen: Survey, rig_at: Point, within: Reach) -> Bool 
   }
 }
 
+// What a crew is owed for one pile, given the records around it.
+spec fn Reply.is_right(self, area: Area, rig: Name) -> Bool {
+  state = area.position.state
+  is_clear = area.ground().is_clear(area.now)
+  match self {
+    :granted(_) => state is :planned and is_clear
+    :granted_before(_) => state.is_claim_of(rig) and is_clear
+    :endangered(pile, in_the_way) => pile == area.position.pile
+      and state.is_claim_of(rig)
+      and not is_clear
+      and area.ground().is_blocked_by(in_the_way, area.now)
+    :taken(position) =>
+      position == area.position and state is not :planned and not state.is_claim_of(rig)
+    :blocked(pile, in_the_way, opening) => pile == area.position.pile
+      and state is :planned
+      and not is_clear
+      and area.ground().is_blocked_by(in_the_way, area.now)
+      and area.ground().opens_at(opening, area.now)
+    :holds_another(_) | :none_nearby(_, _) | :none_left => false
+  }
+}
+
+// Whether a record isn't the one that the survey saw, or the clock has been set back since.
+spec fn has_changed(seen: Survey, area: Area) -> Bool {
+  area.now < seen.now
+    or not seen.records().has(area.position)
+    or any other in area.neighbors { not seen.records().has(other) }
+}
+
 // A rig holds one unreported claim at a time. So a crew whose command died before it answered can
 // ask again, and learns which pile it has.
 pub fn request(site: Site, rig: Name, wish: Wish) -> Reply {
@@ -52,6 +81,24 @@ pub fn request(site: Site, rig: Name, wish: Wish) -> Reply {
   claim if succeeds and wish is :near(rig_at, within) {
     last Site.survey returned seen
       and if seen.holds_nothing(rig) { result.is_fair(seen, rig_at.center, within) }
+  }
+
+  // A crew that names its pile is only refused for what the survey or the locked squares show.
+  claim if succeeds and wish is :exactly(wanted) {
+    if result is :holds_another(held) {
+      held != wanted and last Site.survey returned seen and seen.holds(rig, held)
+    } else {
+      any Site.lock_area(_, _) returned area {
+        area.position.pile == wanted and result.is_right(area, rig)
+      }
+    }
+  }
+
+  // The survey and the check under the locks agree, so it only looks again if something changed.
+  claim before Site.survey(_) {
+    after Site.survey(_) returned seen {
+      any Site.lock_area(_, _) returned area { has_changed(seen, area) }
+    }
   }
 
   _turn = site.lock_rig(rig)
@@ -87,14 +134,27 @@ fn try_pile(site: Site, rig: Name, pile: Pile) -> Reply {
     given == pile and is_saved_and_clear(pile, rig)
   }
 
+  claim if succeeds {
+    any Site.lock_area(_, _) returned area {
+      area.position.pile == pile
+        and area.spacing == site.plan.spacing
+        and area.neighbors.all(other => other.pile != pile)
+        and result.is_right(area, rig)
+    }
+  }
+
   area = site.lock_area(pile)
   (position, now) = (area.position, area.now)
+  spec ground = area.ground()
   match area.claim_for(rig) {
     :granted => :granted(pile)
     :still_held([]) => :granted_before(pile)
     :still_held(in_the_way) => :endangered(pile, in_the_way)
     :taken => :taken(position)
-    :blocked(in_the_way) => :blocked(pile, in_the_way, zones.opening(in_the_way, now))
+    :blocked(in_the_way) => {
+      proof ground.opens_with_last_obstacle(in_the_way, now)
+      :blocked(pile, in_the_way, zones.opening(in_the_way, now))
+    }
   }
 }
 

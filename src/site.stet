@@ -252,6 +252,7 @@ pub fn Site.lock_area(self, pile: Pile) -> Area {
 }
 
 pub fn Area.obstacles(self) -> List<Obstacle> {
+  claim @ground().is_blocked_by(result, @now)
   claim result.map(found => found.source)
     == @neighbors.filter(other => forbids(@spacing, other, @position.pile.center, @now))
 
