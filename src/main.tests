@@ -1,12 +1,11 @@
 // These tests run the real main on a simulated machine.
 import sim
 import tasks
-import time
 import server/scenarios {
   CommandResult, check_all_or_nothing, check_concurrent, main_host, move_clock, power_loss,
   read_file, remove_file, run_command, wait, write_file,
 }
-import ./model { Expected, Model, Spot }
+import ./model { Expected, Model, News, Spot, hour_text }
 import ./samples { noon }
 
 // The squares are 8 m wide. A and B are in one, C is over its east edge, D is over its corner, and
@@ -560,7 +559,12 @@ type Step =
   | release(Rig)
   | next_hour
 
-fn hour_text(hour: Int) -> Text { time.Timestamp.of(noon + 1h * hour).text() }
+// The piles that an answer lists as being in the way.
+fn listed_piles(answer: Str) -> List<Text> {
+  answer.lines()
+    .filter(line => line.contains(" is in the way "))
+    .map(line => copy line.trim().cut(' ').0)
+}
 
 fn expect_reply(reply: CommandResult, expected: Expected) {
   lines = reply.stdout.lines()
@@ -577,8 +581,12 @@ fn expect_reply(reply: CommandResult, expected: Expected) {
         }
       )
 
-      expect lines[1..].map(line => copy line.trim().cut(' ').0)
-        == responsible.map(other => "P{other}").sorted()
+      expect lines.size == 1 + responsible.size
+      expect listed_piles(reply.stdout) == model.names(responsible)
+    }
+    :stop(pile, responsible) => {
+      expect lines[0].starts_with("stop: ") and lines[0].contains(" holds P{pile},")
+      expect listed_piles(reply.stdout) == model.names(responsible)
     }
   }
 }
@@ -610,7 +618,7 @@ fn play(edit expected: Model, step: Step) {
   }
 }
 
-test "every answer matches a simple model" (spots: [Spot; 12], steps: List<Step>) with scenarios {
+fn with_model(spots: [Spot], scene: fn(edit Model)) {
   with_sheets(() => {
     var piles = "name,x,y\n", rows = "until_hours,distance_m\n"
     for index, spot in spots { piles.add("P{index},{spot.x},{spot.y}\n") }
@@ -620,6 +628,12 @@ test "every answer matches a simple model" (spots: [Spot; 12], steps: List<Step>
     expect run_command(init_command).exit_code == 0
 
     var expected = Model(spots)
+    scene(edit expected)
+  })
+}
+
+test "every answer matches a simple model" (spots: [Spot; 12], steps: List<Step>) with scenarios {
+  with_model(spots, (edit expected) => {
     for step in steps { play(edit expected, step) }
 
     // Random steps seldom pour many piles, so the rigs go on working until most are done.
@@ -630,5 +644,54 @@ test "every answer matches a simple model" (spots: [Spot; 12], steps: List<Step>
     }
 
     expect status_lines("TOO NEAR").is_empty()
+  })
+}
+
+// A report that follows no plan: it may be a mistake, a correction or work without a claim.
+data AnyReport { rig: Rig, pile: Few, news: News, is_unclaimed: Bool }
+
+fn send(edit expected: Model, report: AnyReport) {
+  AnyReport { rig, pile, news, is_unclaimed } = report
+  flag = if is_unclaimed { "--unclaimed" } else { "" }
+  words = match news {
+    :bored => "bored P{pile} {flag}"
+    :poured(hours_ago) => "poured P{pile} --ended {hour_text(expected.hour - hours_ago)} {flag}"
+    :untouched => "untouched P{pile}"
+  }
+
+  set_clock(noon + 1h * expected.hour)
+  reply = run_command("site {words} --rig {rig.name}")
+  if not expected.report(rig.name, pile, news, is_unclaimed) {
+    expect reply.exit_code == 1 and reply.stdout.starts_with("not recorded: P{pile} ")
+    return
+  }
+
+  expect reply.exit_code == 0 and reply.stdout.starts_with("recorded: P{pile} ")
+  expect listed_piles(reply.stdout) == model.names(expected.threats(pile))
+  warned = reply.stdout.lines().filter(line => line.ends_with("Tell that crew"))
+  expect warned.map(line => copy line.trim_prefix("warning: ").cut(' ').0).sorted()
+    == model.names(expected.threatened_by(pile))
+}
+
+fn expect_status(expected: Model) {
+  set_clock(noon + 1h * expected.hour)
+  lines = status_lines("")
+  expect lines.size == 12
+  for pile, line in lines {
+    expect line.starts_with("P{pile} ") and line.ends_with("  {expected.remark(pile)}")
+  }
+}
+
+test "any report, its warnings and the status match the model" (
+  spots: [Spot; 12],
+  turns: [(Step, AnyReport); 16],
+) with scenarios {
+  with_model(spots, (edit expected) => {
+    for rig in Rig.all { play(edit expected, :ask_near(rig, 0, 11)) }
+    for (step, report) in turns {
+      send(edit expected, report)
+      play(edit expected, step)
+      expect_status(expected)
+    }
   })
 }

@@ -1,5 +1,7 @@
 // A slow and obvious site, written from the brief. It has no squares, locks or files, counts in
 // whole meters and hours, and calls none of the program's code.
+import time
+import ./samples { noon }
 
 pub type Place = Int where -7 <= it <= 7
 pub data Spot { x: Place, y: Place }
@@ -9,9 +11,18 @@ pub const rows: [(Int, Int)] = [(0, 5), (2, 4), (5, 2)]
 
 type Stage = planned | claimed(rig: Text) | bored(rig: Text) | poured(rig: Text, hour: Int)
 
-pub type Model { spots: List<Spot>, stages: List<Stage>, pub hour: Int = 0 }
+pub type Model {
+  spots: List<Spot>,
+  stages: List<Stage>,
+  began: Map<Int, Int> = Map(),  // the hour when each pile's work began
+  pub hour: Int = 0,
+}
 
-pub type Expected = pile(Int) | wait(pile: Int, hour: Int?, responsible: List<Int>) | refusal
+pub type Expected =
+  | pile(Int)
+  | wait(pile: Int, hour: Int?, responsible: List<Int>)
+  | stop(pile: Int, responsible: List<Int>)
+  | refusal
 
 pub fn Model.new(spots: [Spot]) -> Model {
   Model { spots: copy spots, stages: spots.map(_ => Stage.planned) }
@@ -70,19 +81,25 @@ fn Model.offer(edit self, rig: Str, pile: Int) -> Expected {
   responsible = @responsible(pile, @hour)
   if not responsible.is_empty() { return :wait(pile, @opening(pile), responsible) }
   @stages[pile] = :claimed(rig)
+  @began[pile] = @hour
   :pile(pile)
+}
+
+fn Model.offer_again(self, pile: Int) -> Expected {
+  responsible = @responsible(pile, @hour)
+  if responsible.is_empty() { :pile(pile) } else { :stop(pile, responsible) }
 }
 
 pub fn Model.claim_exactly(edit self, rig: Str, pile: Int) -> Expected {
   if @held_by(rig) is some(held) {
-    return if held == pile { :pile(pile) } else { :refusal }
+    return if held == pile { @offer_again(pile) } else { :refusal }
   }
 
   if @stages[pile] is :planned { @offer(rig, pile) } else { :refusal }
 }
 
 pub fn Model.claim_near(edit self, rig: Str, near: Int, within: Int) -> Expected {
-  if @held_by(rig) is some(held) { return :pile(held) }
+  if @held_by(rig) is some(held) { return @offer_again(held) }
   nearby = @piles_where(pile => {
     @stages[pile] is :planned and @gap_squared(pile, near) <= within * within
   })
@@ -97,3 +114,71 @@ pub fn Model.claim_near(edit self, rig: Str, near: Int, within: Int) -> Expected
 pub fn Model.bore(edit self, pile: Int, rig: Str) { @stages[pile] = :bored(rig) }
 pub fn Model.pour(edit self, pile: Int, rig: Str) { @stages[pile] = :poured(rig, @hour) }
 pub fn Model.release(edit self, pile: Int) { @stages[pile] = :planned }
+
+pub type HoursAgo = Int where -1 <= it <= 5
+pub type News = bored | poured(HoursAgo) | untouched
+
+// Returns whether the report is accepted. It may be about any pile, and from any rig.
+pub fn Model.report(edit self, rig: Str, pile: Int, news: News, is_unclaimed: Bool) -> Bool {
+  stage = @stages[pile]
+  is_allowed = match stage {
+    :planned => is_unclaimed or news is :untouched
+    :claimed(owner) | :bored(owner) | :poured(owner, _) => owner == rig
+  }
+
+  if not is_allowed { return false }
+  match news {
+    :untouched => {
+      if stage is :bored(_) | :poured(_, _) { return false }
+      @release(pile)
+    }
+    :bored => {
+      if stage is :poured(_, _) { return false }
+      if stage is :planned { @began[pile] = @hour }
+      @bore(pile, rig)
+    }
+    :poured(hours_ago) => {
+      ended = @hour - hours_ago
+      if ended > @hour or (stage is :poured(_, recorded) and ended < recorded) { return false }
+      if @is_open(pile) and ended < @began[pile] and not is_unclaimed { return false }
+      @stages[pile] = :poured(rig, ended)
+    }
+  }
+
+  true
+}
+
+fn Model.is_open(self, pile: Int) -> Bool { @stages[pile] is :claimed(_) | :bored(_) }
+
+// The piles whose zones this claim or hole is in.
+pub fn Model.threats(self, pile: Int) -> List<Int> {
+  if @is_open(pile) { @responsible(pile, @hour) } else { [] }
+}
+
+// The claims and holes that are in this pile's zone.
+pub fn Model.threatened_by(self, pile: Int) -> List<Int> {
+  @piles_where(other => @threats(other).has(pile))
+}
+
+pub fn hour_text(hour: Int) -> Text { time.Timestamp.of(noon + 1h * hour).text() }
+
+pub fn names(piles: [Int]) -> List<Text> { piles.map(pile => "P{pile}").sorted() }
+
+// The last column of the pile's line in the status.
+pub fn Model.remark(self, pile: Int) -> Text {
+  responsible = names(@responsible(pile, @hour)).join(", ")
+  match @stages[pile] {
+    :planned => {
+      hour = @opening(pile) else return "no known opening ({responsible})"
+      if hour == @hour { "clear" } else { "opens {hour_text(hour)} ({responsible})" }
+    }
+    :claimed(_) | :bored(_) => {
+      zone = "keep 5 m clear, since {hour_text(@began[pile])}"
+      if responsible.is_empty() { zone } else { "{zone}; TOO NEAR {responsible}" }
+    }
+    :poured(_, ended) => {
+      (until, meters) = rows.first_where(row => @hour - ended < row.0) else return "hardened"
+      "keep {meters} m clear until {hour_text(ended + until)}"
+    }
+  }
+}
