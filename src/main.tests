@@ -204,6 +204,38 @@ test "a pour's zone outlasts its claim, and shrinks from the recorded end" with 
   })
 }
 
+test "every row of a long table holds, to its last decimal place" with scenarios {
+  with_sheets(() => {
+    write_file(
+      "spacing.csv",
+      "until_hours,distance_m\n0.01,9\n0.5,7.5\n7.25,6\n24,4.000001\n168,2\n672.99,0.5\n",
+    )
+    write_file(
+      "piles.csv",
+      "name,x,y\nP,0,0\nA,9,0\nB,-7.5,0\nC,0,7.499999\nD,0,-4.000001\nE,4,0\nF,-0.3,-0.4\nG,0.3,0.399999\n",
+    )
+    expect run_command(init_command).exit_code == 0
+    run_all(["poured P --rig red --unclaimed --ended 2027-01-15T12:00:00Z"])
+    openings: List<(Text, Text)> = [
+      ("B", "2027-01-15T12:00:36Z"),
+      ("C", "2027-01-15T12:30:00Z"),
+      ("D", "2027-01-15T19:15:00Z"),
+      ("E", "2027-01-16T12:00:00Z"),
+      ("F", "2027-01-22T12:00:00Z"),
+      ("G", "2027-02-12T12:59:24Z"),
+    ]
+
+    for (pile, time) in openings {
+      expect run_command("site claim {pile} --rig blue") == refuses([
+        "no claim: the earliest known opening is {pile} at {time}",
+        "  P is in the way until {time}: poured by red, ended 2027-01-15T12:00:00Z",
+      ])
+    }
+
+    run_all(["claim A --rig blue"])
+  })
+}
+
 test "only untouched ground is freed, and only by its own rig" with scenarios {
   with_site(() => {
     run_all(["claim B --rig red"])

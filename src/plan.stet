@@ -58,7 +58,11 @@ pub fn Plan.new(design: Design) -> Plan {
   Plan { spacing: design.spacing, piles: design.piles, side, squares }
 }
 
-pub fn Plan.design(self) -> Design { Design { spacing: @spacing, piles: @piles } }
+pub fn Plan.design(self) -> Design {
+  claim result.spacing == @spacing and result.piles == @piles
+
+  Design { spacing: @spacing, piles: @piles }
+}
 
 pub fn Plan.pile(self, name: Name) -> Pile {
   claim if succeeds { result.name == name and @piles.has(result) }

@@ -36,6 +36,9 @@ test "a table with a mistake is refused" {
   expect spacing_problem("") == "it has no rows"
   expect spacing_problem("12,8\n12,3") == "row 2 has to have more hours than the row above it"
   expect spacing_problem("12,3\n48,8") == "row 2 can't have a wider distance than the row above it"
+  expect spacing_problem("1,8\n12,3\n48,5").starts_with("row 3 can't have a wider distance")
+  expect spacing_problem("1,8\n48,5\n12,3").starts_with("row 3 has to have more hours")
+  expect spacing_problem("0.001,8").contains("line 2")
   expect spacing_problem("-1,8").contains("from 0 to a million")
   expect spacing_problem("12,0").contains("above 0")
 }

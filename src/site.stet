@@ -57,9 +57,21 @@ pub fn create(folder: Path, plan: Plan) {
   })
 }
 
+fn plan_path(folder: Path) -> Path { "{folder}/plan.json" }
+
 // `patience` is how long to wait for each lock.
 pub fn Site.open(folder: Path, patience: Duration) -> Site {
-  path: Path = "{folder}/plan.json"
+  // The piles and the table are the ones in the plan's file.
+  claim if succeeds {
+    any io.read(from, _) returned contents {
+      from == plan_path(folder) and json.means_as_saved(json.unmarked(contents), Design {
+        spacing: result.plan.spacing,
+        piles: result.plan.piles,
+      })
+    }
+  }
+
+  path = plan_path(folder)
   saved = io.read(path)
   design = json.decode_saved<Design>(saved) catch e {
     fail Damaged { file: path.display(), reason: "{e}" }
