@@ -29,8 +29,12 @@ spec fn Reply.is_fair(self, seen: Survey, rig_at: Point, within: Reach) -> Bool 
       and seen.is_nearby(pile, rig_at, within)
       and seen.ground(pile).opens_at(opening, seen.now)
       and seen.ground(pile).is_blocked_by(in_the_way, seen.now)
-    :none_nearby(_, nearest) => seen.is_planned(nearest)
-      and every pile in seen.plan.piles { not seen.is_nearby(pile, rig_at, within) }
+    :none_nearby(_, nearest) => seen.is_planned(nearest) and every pile in seen.plan.piles {
+      not seen.is_nearby(pile, rig_at, within)
+        and if seen.is_planned(pile) {
+          squared_distance(nearest.center, rig_at) <= squared_distance(pile.center, rig_at)
+        }
+    }
     :none_left => every pile in seen.plan.piles { not seen.is_planned(pile) }
     :endangered(_, _) | :holds_another(_) | :taken(_) => false
   }
@@ -160,6 +164,8 @@ fn try_pile(site: Site, rig: Name, pile: Pile) -> Reply {
 
 // The rig's lock keeps a report from ending the claim that a request has just found.
 pub fn report(site: Site, pile: Pile, news: Report) -> Receipt {
+  claim before Site.lock_area(_, _) { Site.lock_rig(rig: news.rig) returned _ }
+
   _turn = site.lock_rig(news.rig)
   site.lock_area(pile).record(news)
 }

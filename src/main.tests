@@ -318,6 +318,33 @@ test "a crew with an open hole is warned of new work or concrete near it" with s
   })
 }
 
+test "a crew is told of every pile that has put its work in a zone" with scenarios {
+  with_site(() => {
+    run_all([
+      "claim B --rig red",
+      "bored C --rig blue --unclaimed",
+      "poured A --rig blue --unclaimed --ended 2027-01-15T11:20:30Z",
+    ])
+    causes: List<Text> = [
+      "  A is in the way until 2027-01-15T23:20:30Z: poured by blue, ended 2027-01-15T11:20:30Z",
+      "  C is in the way until it's reported: bored by blue",
+    ]
+
+    for request in ["B", "--near E"] {
+      expect run_command("site claim {request} --rig red")
+        == refuses(["stop: red holds B, but it's no longer clear"] + causes)
+    }
+
+    expect run_command("site bored B --rig red").stdout.lines() == [
+      "recorded: B is bored by red",
+      "warning: B isn't clear",
+      causes[0],
+      causes[1],
+      "warning: C is bored by blue, and is too near B. Tell that crew",
+    ]
+  })
+}
+
 test "every crew in a pour's zone is warned, and no other" with scenarios {
   with_site(() => {
     run_all(["claim A --rig red", "bored A --rig red", "claim C --rig blue", "claim E --rig green"])

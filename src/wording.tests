@@ -1,8 +1,15 @@
+import ./map
 import ./samples { at, bored, claimed, noon, poured, with_survey }
 
 test "a printed time is never early" {
   expect time_text(noon) == "2027-01-15T12:00:00Z"
   expect time_text(noon + 1us) == "2027-01-15T12:00:01Z"
+}
+
+test "a claim gives the pile's exact place" {
+  pile = Pile { name: "A", center: map.Point { x: -512000.000001, y: -5712340.5 } }
+  expect reply_text(:granted(pile), "red")
+    == "claimed A for red at x -512000.000001 m, y -5712340.5 m\n"
 }
 
 test "the status shows each pile's zone, or what it's waiting for" {
