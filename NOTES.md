@@ -20,6 +20,8 @@
 5. A crew isn't turned away while a nearby pile is clear, and it gets the one that blocks the
    fewest remaining piles.
 6. A crew that is turned away is told the earliest known opening, and the piles responsible.
+7. `claim` exits with 0 only if the pile that it names is saved for that rig, and is clear.
+8. A report that puts another crew's claim or open hole in a zone warns of it.
 
 ## Other rules
 - Exactly the table's distance is far enough, and exactly its age is old enough.

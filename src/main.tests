@@ -555,7 +555,7 @@ fn kill_before_sync(command: Str, square: Str) {
 // The seed picks which unsynced changes survive. With 0, none does.
 fn cut_power(seed: Int) { main_host().edit_disk(disk => disk.restart(seed)) }
 
-test "a killed report can't be undone once a crew has been answered from it" with scenarios {
+test "a killed report can't be undone once a pile has been checked against it" with scenarios {
   is_answered = each(false, true)
   with_site(() => {
     run_all(["claim B --rig red"])
