@@ -607,6 +607,26 @@ test "a stuck command holds up only the crews near it" with scenarios {
   })
 }
 
+test "a crew isn't turned away while another moves between the last two piles" with scenarios {
+  operation = each(1..=60)
+  with_site(() => {
+    old_pour = "--rig grey --unclaimed --ended 2027-01-01T00:00:00Z"
+    run_all(["B", "C", "D"].map(pile => "poured {pile} {old_pour}"))
+    run_all(["claim A --rig red"])
+
+    // At every moment, A or E is clear.
+    (reply, moved) = sim.pause_at_file_operation(
+      operation,
+      1h,
+      () => run_command("site claim --rig blue --near A --within 50"),
+      _ => ["untouched A", "claim E"].map(command => run_command("site {command} --rig red")),
+    )
+
+    if operation == 60 { expect moved is none }  // So no operation was left out.
+    expect reply.stdout.starts_with("claimed ") and reply.exit_code == 0
+  })
+}
+
 type Rig = red | green | blue
 type Few = Int where 0 <= it <= 11
 
