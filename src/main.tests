@@ -627,6 +627,54 @@ test "a crew isn't turned away while another moves between the last two piles" w
   })
 }
 
+type Operations = Int where 1 <= it <= 6
+type SitePile = Int where 0 <= it <= 4
+
+// Once a reader has done a few more file operations, red ends its claim and asks for another.
+data Move { delay: Operations, pours: Bool, next: SitePile }
+
+fn status_after(command: Str) -> Text {
+  _ = run_command("site {command} --rig red")
+  run_command("site status").stdout
+}
+
+// Makes the moves while a reader is running, and returns the status after each command.
+fn interrupt_with(moves: [Move]) -> List<Text> {
+  var held = "A", moments = List<Text>()
+  for move in moves {
+    next = "ABCDE"[move.next..=move.next]
+    ending = if move.pours { "poured" } else { "untouched" }
+
+    // The reader goes on when either function ends. They end together, so the next pause catches
+    // it.
+    end = Clock.monotonic() + 1s
+    (_, passed) = sim.pause_at_file_operation(
+      move.delay,
+      1h,
+      () => tasks.sleep(1s),
+      _ => {
+        statuses = [status_after("{ending} {held}"), status_after("claim {next}")]
+        _ = tasks.sleep(end - Clock.monotonic())
+        statuses
+      },
+    )
+
+    moments.extend(passed else break)
+    held = next
+  }
+
+  moments
+}
+
+test "however it's interrupted, the status is of one moment" (moves: [Move; 8]) with scenarios {
+  with_site(() => {
+    at_first = status_after("claim A")
+    (later, reply) = tasks.all(() => interrupt_with(moves), () => run_command("site status"))
+    expect reply.exit_code == 0
+    expect reply.stdout == at_first or later.has(reply.stdout)
+  })
+}
+
 type Rig = red | green | blue
 type Few = Int where 0 <= it <= 11
 
