@@ -39,8 +39,9 @@
   keeps the first end, unless `--ended` gives a later one.
 - Work without a claim, and a later end to a pour, are recorded even if they put another crew in a
   zone. The report then warns of it, and `status` marks that crew's pile TOO NEAR.
-- `status`, and the search for a nearby pile, read without locks. So while others are working they
-  can be a moment out of date. A claim is always checked again under the locks.
+- `status`, and the search for a nearby pile, read without locks, and start again if anyone saves
+  meanwhile. So they see the site as it was at one moment while they ran, which may be out of date
+  by the time that they answer. A claim is always checked again under the locks.
 - A damaged square stops every claim and `status`, but only the reports in or next to that square.
 - Times are printed in UTC.
 - `claim --help` prints its help but exits with 2, since 0 from `claim` means that a crew may drill.

@@ -113,8 +113,14 @@ fn Site.read_square(self, square: Square, piles: [Pile]) -> List<Position> {
   file.positions
 }
 
-// This takes no locks, so that a stuck command can't hide the site from everyone. Each square is
-// whole, since its file is replaced in one step, but any of them may be out of date at once.
+// A save puts a new file in the old one's place, so it changes this.
+fn Site.square_stats(self) -> List<system.Stat?> {
+  @plan.squares.map((square, _) => io.stat(@square_path(square)))
+}
+
+// This takes no locks, so that a stuck command can't hide the site from everyone. Squares that were
+// read on either side of a save may never have stood together, so then it starts again. The result
+// is the site as it was at one moment, though that may be out of date at once.
 pub fn Site.survey(self) -> Survey {
   claim if succeeds { identical(result.plan, @plan) }
   claim if succeeds { last Clock.now returned time and time == result.now }
@@ -124,9 +130,13 @@ pub fn Site.survey(self) -> Survey {
     }
   }
 
-  var squares = Map<Square, List<Position>>()
-  for square, piles in @plan.squares { squares[square] = @read_square(square, piles) }
-  Survey(@plan, squares, Clock.now())
+  loop {
+    stats = @square_stats()
+    var squares = Map<Square, List<Position>>()
+    for square, piles in @plan.squares { squares[square] = @read_square(square, piles) }
+    now = Clock.now()
+    if @square_stats() == stats { return Survey(@plan, squares, now) }
+  }
 }
 
 fn Site.lock_path(self, name: Str) -> Path { "{@folder}/locks/{name}" }
