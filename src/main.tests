@@ -533,15 +533,14 @@ test "a power cut can't bring back a claim whose ground has been given to anothe
   })
 }
 
-// Kills the command as soon as it has replaced this square's file, before it can sync the folder.
-fn kill_before_sync(command: Str, square: Str) {
-  file = "site/squares/{square}.json"
+// Kills the command as soon as it has put this file in place, before it can sync the folder.
+fn kill_before_sync(command: Str, file: Str) {
   before = read_file(file)
-  for operation in 1..=200 {
+  for operation in 1..=500 {
     (_, killed) = sim.pause_at_file_operation(
       operation,
       1h,
-      () => run_command("site {command}"),
+      () => run_command(command),
       caller => sim.kill(caller),
     )
 
@@ -559,7 +558,7 @@ test "a killed report can't be undone once a pile has been checked against it" w
   is_answered = each(false, true)
   with_site(() => {
     run_all(["claim B --rig red"])
-    kill_before_sync("poured B --rig red", "0_0")
+    kill_before_sync("site poured B --rig red", "site/squares/0_0.json")
 
     // A refusal saves nothing, so only the sync before the decision can make the pour last.
     if is_answered {
@@ -575,11 +574,20 @@ test "two kills and a power cut can't leave a new claim beside a released one" w
   seed = each(0..12)
   with_site(() => {
     run_all(["claim B --rig red"])
-    kill_before_sync("untouched B --rig red", "0_0")
-    kill_before_sync("claim C --rig blue", "1_0")
+    kill_before_sync("site untouched B --rig red", "site/squares/0_0.json")
+    kill_before_sync("site claim C --rig blue", "site/squares/1_0.json")
     cut_power(seed)
     expect status_lines("claimed by red").is_empty()
     expect status_lines("TOO NEAR").is_empty()
+  })
+}
+
+test "a claim outlasts a power cut, even if init was killed before its last sync" with scenarios {
+  with_sheets(() => {
+    kill_before_sync(init_command, "site/plan.json")
+    run_all(["claim B --rig red"])
+    cut_power(0)
+    expect status_lines("claimed by red").size == 1
   })
 }
 
