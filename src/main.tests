@@ -591,6 +591,31 @@ test "a claim outlasts a power cut, even if init was killed before its last sync
   })
 }
 
+test "whichever command was killed, what the next one recorded outlasts a power cut"
+    with scenarios {
+  job: List<Text> = [init_command, "site claim B --rig red", "site poured B --rig red"]
+  victim = each(0..3)
+  limit = if victim == 0 { 300 } else { 80 }
+  operation = each(1..=limit)
+  next = each("claim E --rig blue", "bored E --rig blue --unclaimed")
+  with_sheets(() => {
+    for command in job[..victim] { expect run_command(command).exit_code == 0 }
+    (_, killed) = sim.pause_at_file_operation(
+      operation,
+      1h,
+      () => run_command(job[victim]),
+      caller => sim.kill(caller),
+    )
+
+    if operation == limit { expect killed is none }  // So no operation was left out.
+    has_site = read_file("site/plan.json") is not none
+    expect run_command("site {next}").exit_code == if has_site { 0 } else { 3 }
+    recorded = run_command("site status")
+    cut_power(0)
+    expect run_command("site status") == recorded
+  })
+}
+
 test "a stuck command holds up only the crews near it" with scenarios {
   with_site(() => {
     var was_held_up = false

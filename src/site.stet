@@ -208,6 +208,11 @@ pub fn Site.lock_area(self, pile: Pile) -> Area {
     }
   }
 
+  // So is the site's own name, without which nothing in it lasts.
+  claim if succeeds {
+    any io.sync_parent(path) returned _ { path == @folder }
+  }
+
   claim if succeeds { last Clock.now returned time and time == result.now }
   claim if succeeds {
     result.position.pile == pile and result.spacing == @plan.spacing
