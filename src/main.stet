@@ -20,7 +20,7 @@ claim never uses files except [
   files.read,
   site.create,
   site.Site.lock,
-  site.Site.sync_squares,
+  site.Site.sync_names,
   site.Area.save,
 ]
 

@@ -583,9 +583,10 @@ test "two kills and a power cut can't leave a new claim beside a released one" w
 }
 
 test "a claim outlasts a power cut, even if init was killed before its last sync" with scenarios {
+  spelling = each("site", "site/squares/..")
   with_sheets(() => {
     kill_before_sync(init_command, "site/plan.json")
-    run_all(["claim B --rig red"])
+    expect run_command("{spelling} claim B --rig red").exit_code == 0
     cut_power(0)
     expect status_lines("claimed by red").size == 1
   })

@@ -167,9 +167,14 @@ fn Site.lock_square(self, square: Square) -> io.File {
   @lock(file_name(square), create: false)
 }
 
-// A command may have been killed between replacing a file and syncing the folder. Nothing may be
-// built on that change while a power cut could still undo it.
-fn Site.sync_squares(self) { io.sync(@squares_folder()) }
+// A command may have been killed before it could sync the file that it replaced, or the site that
+// it made. Nothing may be built on that change while a power cut could still undo it.
+fn Site.sync_names(self) {
+  // The crew may have named the site by a link, or as `.`, whose parent isn't the one that holds
+  // it.
+  io.sync_parent(system.any_path(io.real_path(@folder)))
+  io.sync(@squares_folder())
+}
 
 // The map squares around one pile, as they were read under locks that are held until this is
 // dropped. It's the only way to change a pile's state.
@@ -210,7 +215,9 @@ pub fn Site.lock_area(self, pile: Pile) -> Area {
 
   // So is the site's own name, without which nothing in it lasts.
   claim if succeeds {
-    any io.sync_parent(path) returned _ { path == @folder }
+    any io.real_path(given) returned real {
+      given == @folder and any io.sync_parent(path) returned _ { path == system.any_path(real) }
+    }
   }
 
   claim if succeeds { last Clock.now returned time and time == result.now }
@@ -264,7 +271,7 @@ pub fn Site.lock_area(self, pile: Pile) -> Area {
     positions.append(found)
   }
 
-  @sync_squares()
+  @sync_names()
 
   Area {
     locks,
