@@ -469,6 +469,11 @@ test "a claim that only prints its help doesn't tell a crew to drill" with scena
   })
 }
 
+test "a stray -h doesn't pass for a claim or a report" with scenarios {
+  command = each("site -h claim B --rig red", "site poured B --rig red --unclaimed -h")
+  with_site(() => { expect run_command(command).exit_code == 2 })
+}
+
 test "a crew that loses a race for the best pile gets the next one" with scenarios {
   first = "site claim --rig red --near C"
   with_site(() => check_together(first, "site claim --rig {each("red", "blue")} --near C"))
