@@ -216,6 +216,11 @@ fn main() -> u8 {
       or any cli.read<Options>(_, _, _, _, _) failed stop { stop.command != "claim" }
   }
 
+  // Nor does anything else that could be a command, which takes two words: the site and its name.
+  claim if result == 0 {
+    cli.read<Options> returned _ or any Env.args() returned words { words.size < 2 }
+  }
+
   options = cli.read<Options>("pileclaim", prints_help: false) catch stop {
     exit_code = cli.report(stop)
     return if stop.command == "claim" { Outcome.bad_input.exit_code } else { exit_code }

@@ -474,6 +474,20 @@ test "a stray -h doesn't pass for a claim or a report" with scenarios {
   with_site(() => { expect run_command(command).exit_code == 2 })
 }
 
+test "wherever help is asked for, a command that didn't run doesn't exit with 0" with scenarios {
+  command = each(
+    "site claim B --rig red",
+    "site claim --near B --rig red",
+    "site bored B --rig red --unclaimed",
+    "site poured B --rig red --unclaimed",
+    "site untouched B --rig red",
+  )
+
+  var words: List<Text> = command.words().map(word => copy word)
+  words.insert(each(0..=words.size), each("-h", "--help", "help"))
+  with_site(() => { expect run_command(words.join(" ")).exit_code == 2 })
+}
+
 test "a crew that loses a race for the best pile gets the next one" with scenarios {
   first = "site claim --rig red --near C"
   with_site(() => check_together(first, "site claim --rig {each("red", "blue")} --near C"))
