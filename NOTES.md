@@ -44,4 +44,5 @@
   by the time that they answer. A claim is always checked again under the locks.
 - A damaged square stops every claim and `status`, but only the reports in or next to that square.
 - Times are printed in UTC.
-- `claim --help` prints its help but exits with 2, since 0 from `claim` means that a crew may drill.
+- Help exits with 0 only if it's all that was typed, and otherwise with 2, since 0 means that a crew
+  may drill, or that its report is saved. A pile whose name starts with a dash goes after `--`.

@@ -210,20 +210,15 @@ fn main() -> u8 {
     }
   }
 
-  // `claim` doesn't exit with 0 for its help, which a pile named -h would ask for.
-  claim if result == 0 {
-    cli.read<Options> returned _
-      or any cli.read<Options>(_, _, _, _, _) failed stop { stop.command != "claim" }
-  }
-
-  // Nor does anything else that could be a command, which takes two words: the site and its name.
+  // A command takes two words or more, and doesn't exit with 0 unless it ran. A stray -h, or a pile
+  // of that name, only gets the help.
   claim if result == 0 {
     cli.read<Options> returned _ or any Env.args() returned words { words.size < 2 }
   }
 
   options = cli.read<Options>("pileclaim", prints_help: false) catch stop {
     exit_code = cli.report(stop)
-    return if stop.command == "claim" { Outcome.bad_input.exit_code } else { exit_code }
+    return if Env.args().size >= 2 { Outcome.bad_input.exit_code } else { exit_code }
   }
 
   answer = run(options) catch failure {

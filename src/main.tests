@@ -462,9 +462,10 @@ test "a claim that only prints its help doesn't tell a crew to drill" with scena
       expect reply.exit_code == 2 and reply.stdout.starts_with("usage: pileclaim SITE claim")
     }
 
-    for words in ["--help", "site poured --help"] {
+    for words in ["--help", "-h", "site poured --help"] {
       reply = run_command(words)
-      expect reply.exit_code == 0 and reply.stdout.starts_with("usage: pileclaim")
+      expect reply.exit_code == if words.starts_with("site") { 2 } else { 0 }
+      expect reply.stdout.starts_with("usage: pileclaim")
     }
   })
 }
