@@ -24,6 +24,13 @@ test "a pile list with a mistake is refused" {
   expect piles_problem("name,x,y\n\"A\nB\",0,0\n").contains("control characters")
 }
 
+test "a pile's name can't begin or end with something that nobody sees" {
+  unseen = each("\u{a0}", "\u{2009}", "\u{3000}", "\u{ad}", "\u{200b}", "\u{feff}")
+  name = each("W1{unseen}", "{unseen}W1", "{unseen}")
+  expect piles_problem("name,x,y\nW1,0,0\n{name},0,0\n").contains("line 3")
+  expect piles_problem("name,x,y\nSüd{unseen}1,0,0\n") == "none"
+}
+
 test "a table is read in hours and meters" {
   expect read_spacing("until_hours,distance_m\n0,9\n1.5,9\n48,2.75\n").rows == [
     Row { until_hours: 0, distance: 9 },
