@@ -27,7 +27,8 @@
 - Exactly the table's distance is far enough, and exactly its age is old enough.
 - Lengths have up to six decimal places and hours up to two. More are refused, and never rounded.
 - A table's hours have to rise from row to row, and its distances can't.
-- Names are case-sensitive. Two piles can't share a name, but they can share a place.
+- Names are case-sensitive. Two piles can't share a name, but they can share a place. `init` refuses
+  a pile whose name begins or ends with an invisible character, such as a no-break space.
 - A pile "blocks" each planned pile within the table's widest distance, even one that's blocked
   already. Ties go to the nearest pile, and then to the first in the engineer's list.
 - A pile that's waiting for active work has no known opening. If every nearby pile is, the crew is

@@ -1,12 +1,21 @@
 // Reads the engineer's two CSV files.
 import csv
+import unicode
 import ./map { Coordinate, Distance, Point }
 import ./piles { Name, Pile }
 import ./spacing { Hours, Row, Spacing }
 
 pub data BadSheet { reason: Text }
 
-data PileLine { name: Name, x: Coordinate, y: Coordinate }
+// A crew has to type the name that it sees. This isn't part of Name, since a site that already has
+// such a pile has to stay readable.
+type PileName = Name where has_visible_ends(it), "can't begin or end with an invisible character"
+
+fn has_visible_ends(name: Str) -> Bool {
+  name == unicode.trim_where(name, char => char.is_space() or unicode.is_default_ignorable(char))
+}
+
+data PileLine { name: PileName, x: Coordinate, y: Coordinate }
 PileLine is csv.Csv
 
 data SpacingLine { until_hours: Hours, distance_m: Distance }
