@@ -53,6 +53,16 @@ pub fn apply(state: State, report: Report, now: Moment) -> State {
   claim if succeeds { (result is :planned) == (report.finding is :untouched) }
   claim if succeeds { is_as_reported(state, result, report, now) }
 
+  // A wrong date can't have fresh concrete taken for old, nor a wrong name leave the real pour
+  // unrecorded, unless the crew says that the work had no claim.
+  claim if succeeds and result is :poured(pour) and not report.is_unclaimed {
+    match state {
+      :planned => false
+      :claimed(work) | :bored(work) => pour.ended >= work.since
+      :poured(_) => true
+    }
+  }
+
   // A crew can always report its own hole or pour, so it's never left with work that it can't end.
   claim if state is :claimed(work) | :bored(work) and work.rig == report.rig {
     match report.finding {

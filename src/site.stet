@@ -40,6 +40,9 @@ fn file_name(square: Square) -> Text { "{square.column}_{square.row}" }
 // The folder appears whole or not at all, and never replaces one that is there already. Every
 // square gets its files now, so a missing one is always damage, and never taken for clear ground.
 pub fn create(folder: Path, plan: Plan) {
+  claim never uses files except [file_trees.save_tree_with, file_trees.TreeWriter.add_file]
+  claim before file_trees.save_tree_with(_, asked, _) { not asked.replace_target }
+
   options = system.TreeOptions {
     max_total_bytes: Size.largest(),
     max_entries: Size.largest(),
@@ -143,6 +146,7 @@ fn Site.lock_path(self, name: Str) -> Path { "{@folder}/locks/{name}" }
 
 // Files are locked, and not folders, since a folder's lock doesn't reach other machines on NFS.
 fn Site.lock(self, name: Str, create: Bool) -> io.File {
+  claim never uses files except [io.open_to_write, io.File.lock]
   claim if succeeds { result.name == @lock_path(name).display() }
   claim if succeeds {
     any io.File.lock(file, _, is_shared) returned _ { file.name == result.name and not is_shared }
@@ -170,6 +174,8 @@ fn Site.lock_square(self, square: Square) -> io.File {
 // A command may have been killed before it could sync the file that it replaced, or the site that
 // it made. Nothing may be built on that change while a power cut could still undo it.
 fn Site.sync_names(self) {
+  claim never uses files except [files.read, io.sync, io.sync_parent]
+
   // The crew may have named the site by a link, or as `.`, whose parent isn't the one that holds
   // it.
   io.sync_parent(system.any_path(io.real_path(@folder)))
