@@ -1,6 +1,23 @@
 # Notes
 
 ## Open questions
+- **May a crew date its own pour before its claim?** It may here, with `--unclaimed`, and the
+  refusal suggests that. So a crew that mistypes the day and takes the hint has fresh concrete
+  counted as hard. The alternative is to refuse it for a pile that was claimed before it was bored.
+- **What if a crew drills a pile that another rig has claimed?** Here it can't record that, even
+  with `--unclaimed`, and the other rig can then free the ground with `untouched`. The hole is only
+  protected if it's reported under that rig's name, or after that. The alternative is to let
+  `--unclaimed` take the pile over, and warn its holder.
+- **Should damage that leaves a file valid be noticed?** It isn't here, which falls short of rule 3:
+  one changed digit in the table or in a pour's year shrinks or ends a zone. A checksum in each file
+  would catch that, though not a restored old copy. It would also stop repairs by hand, and every
+  crew would have to update at once.
+- **Should a late report say what it may already have harmed?** Here it warns only of claims and
+  open holes in its zone now. `poured --unclaimed` beside fresh concrete gets no warning, and nor
+  does a corrected end whose neighbor has since been poured. The alternative is to list those piles
+  too.
+- **Should `--near` pass over a pile whose squares a stuck command has locked?** Here it exits with
+  4, even if a worse pile within reach is clear. The crew can name that pile instead.
 - **Is a distance measured between centers?** It is here, since the brief gives no diameters. An
   engineer who means the clear ground between two piles has to add the diameter in the table.
 - **What ends an abandoned hole?** The brief names only pours. A hole that is backfilled has to be

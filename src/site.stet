@@ -176,8 +176,7 @@ fn Site.lock_square(self, square: Square) -> io.File {
 fn Site.sync_names(self) {
   claim never uses files except [files.read, io.sync, io.sync_parent]
 
-  // The crew may have named the site by a link, or as `.`, whose parent isn't the one that holds
-  // it.
+  // The crew may have named the site by a link, or as `.`, so this needs its real path.
   io.sync_parent(system.any_path(io.real_path(@folder)))
   io.sync(@squares_folder())
 }
@@ -219,7 +218,7 @@ pub fn Site.lock_area(self, pile: Pile) -> Area {
     }
   }
 
-  // So is the site's own name, without which nothing in it lasts.
+  // The site's own name is synced too, since nothing in the site lasts without it.
   claim if succeeds {
     any io.real_path(given) returned real {
       given == @folder and any io.sync_parent(path) returned _ { path == system.any_path(real) }
