@@ -33,6 +33,27 @@ fn with_site(scene: fn()) {
   })
 }
 
+// A site that's given as its saved files, with W1 in this state and W2 planned 4 m from it.
+fn with_saved_site(state: Str, scene: fn()) {
+  w1 = `{"name": "W1", "center": {"x": 0, "y": 0}}`
+  w2 = `{"name": "W2", "center": {"x": 4, "y": 0}}`
+  spacing = `{"rows": [{"until_hours": 12, "distance": 8}, {"until_hours": 48, "distance": 5}]}`
+  design = `{"spacing": ` + spacing + `, "piles": [` + w1 + `, ` + w2 + `]}`
+  first = `{"pile": ` + w1 + `, "state": ` + state + `}`
+  second = `{"pile": ` + w2 + `, "state": {"is": "planned"}}`
+  square = `{"positions": [` + first + `, ` + second + `]}`
+  files: [(Str, [u8])] = [
+    ("site/plan.json", design),
+    ("site/squares/0_0.json", square),
+    ("site/locks/0_0", ""),
+  ]
+
+  scenarios.run(main, autostart: false, files: files, () => {
+    set_clock(noon)
+    scene()
+  })
+}
+
 fn says(text: Str) -> CommandResult { CommandResult { stdout: "{text}\n" } }
 
 fn refuses(lines: [Text]) -> CommandResult {
@@ -296,6 +317,17 @@ test "a pour with an impossible end is refused, and changes nothing" with scenar
     ])
 
     expect run_command("site status") == recorded
+  })
+}
+
+test "a mistyped year can't harden a new pile, even with --unclaimed" with scenarios {
+  with_saved_site(`{"is": "bored", "rig": "red", "since": "2026-03-01T08:00:00Z"}`, () => {
+    expect run_command("site poured W1 --rig red --ended 2025-03-01T14:00:00Z --unclaimed")
+      == refuses([
+        "not recorded: W1 is bored by red. The pour would end before its work began at 2026-03-01T08:00:00Z. Check the time",
+      ])
+
+    expect run_command("site claim W2 --rig blue").stdout.contains("W1 is in the way until it's")
   })
 }
 
