@@ -140,7 +140,7 @@ pub fn Model.report(edit self, rig: Str, pile: Int, news: News, is_unclaimed: Bo
     :poured(hours_ago) => {
       ended = @hour - hours_ago
       if ended > @hour or (stage is :poured(_, recorded) and ended < recorded) { return false }
-      if @is_open(pile) and ended < @began[pile] and not is_unclaimed { return false }
+      if @is_open(pile) and ended < @began[pile] { return false }
       @stages[pile] = :poured(rig, ended)
     }
   }

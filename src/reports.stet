@@ -18,11 +18,17 @@ pub type Refusal =
   | ends_before_start(since: Moment)
   | shortens_wait
 
-// Whether a pile may go from one state to the other by any command at all.
+// Whether a pile may go from one state to the other by any command at all. Work keeps its start,
+// and its pour ends no earlier, so no series of commands can have fresh concrete taken for old.
 pub spec fn keeps_ground_safe(was: State, next: State) -> Bool {
   match was {
-    :planned | :claimed(_) => true
-    :bored(_) => next is :bored(_) | :poured(_)
+    :planned => true
+    :claimed(work) | :bored(work) => match next {
+      :planned => was is :claimed(_)
+      :claimed(_) => next == was
+      :bored(hole) => hole.since == work.since
+      :poured(pour) => pour.ended >= work.since
+    }
     :poured(pour) => next is :poured(later) and later.ended >= pour.ended
   }
 }
