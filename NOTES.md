@@ -1,9 +1,6 @@
 # Notes
 
 ## Open questions
-- **May a crew date its own pour before its claim?** It may here, with `--unclaimed`, and the
-  refusal suggests that. So a crew that mistypes the day and takes the hint has fresh concrete
-  counted as hard. The alternative is to refuse it for a pile that was claimed before it was bored.
 - **What if a crew drills a pile that another rig has claimed?** Here it can't record that, even
   with `--unclaimed`, and the other rig can then free the ground with `untouched`. The hole is only
   protected if it's reported under that rig's name, or after that. The alternative is to let
@@ -39,6 +36,7 @@
 6. A crew that is turned away is told the earliest known opening, and the piles responsible.
 7. `claim` exits with 0 only if the pile that it names is saved for that rig, and is clear.
 8. A report that puts another crew's claim or open hole in a zone warns of it.
+9. No report, with any flags, dates the pour of a claimed or bored pile before its recorded start.
 
 ## Other rules
 - Exactly the table's distance is far enough, and exactly its age is old enough.
@@ -53,8 +51,9 @@
 - A rig holds one unreported claim at a time, but may have several holes waiting for concrete. If it
   asks again it gets the same claim, or is told to stop if that pile is no longer clear.
 - Only the rig that's named on a pile can report on it.
-- A pour can't end in the future, nor before its claim without `--unclaimed`. Reporting it again
-  keeps the first end, unless `--ended` gives a later one.
+- A pile's start is the second in which it was claimed, or else reported as bored, and `status`
+  shows it. A pour may end exactly then, but not in the future. Reporting it again keeps the first
+  end, unless `--ended` gives a later one.
 - Work without a claim, and a later end to a pour, are recorded even if they put another crew in a
   zone. The report then warns of it, and `status` marks that crew's pile TOO NEAR.
 - `status`, and the search for a nearby pile, read without locks, and start again if anyone saves

@@ -72,7 +72,7 @@ data Bored {
 data Poured {
   rig: Name,        // who is reporting
   ended: Moment?,   // when the pour ended, if that wasn't just now
-  unclaimed: Bool,  // the work was done without a claim, or before it
+  unclaimed: Bool,  // the work was done without a claim
 }
 
 data Untouched {

@@ -307,7 +307,7 @@ test "a pour with an impossible end is refused, and changes nothing" with scenar
     expect run_command("{pour} 2027-01-15T14:00:01Z")
       == refuses(["not recorded: B is bored by red. A pour can't be reported before it has ended"])
     expect run_command("{pour} 2027-01-15T11:59:59Z") == refuses([
-      "not recorded: B is bored by red. The pour would end before its work began at 2027-01-15T12:00:00Z. Add --unclaimed if it did",
+      "not recorded: B is bored by red. The pour would end before its work began at 2027-01-15T12:00:00Z. Check the time",
     ])
 
     run_all(["poured B --rig red --ended 2027-01-15T13:00:00Z"])
@@ -328,6 +328,18 @@ test "a mistyped year can't harden a new pile, even with --unclaimed" with scena
       ])
 
     expect run_command("site claim W2 --rig blue").stdout.contains("W1 is in the way until it's")
+  })
+}
+
+test "a hole that had no claim can be poured from the start that the status shows" with scenarios {
+  with_site(() => {
+    set_clock(noon + 100ms)
+    run_all(["bored B --rig red --unclaimed"])
+    expect status_lines("bored by red")[0].ends_with("since 2027-01-15T12:00:00Z")
+    pour = "site poured B --rig red --unclaimed --ended"
+    expect run_command("{pour} 2027-01-15T11:59:59.999999Z").stdout.ends_with("Check the time\n")
+    expect run_command("{pour} 2027-01-15T12:00:00Z")
+      == says("recorded: B is poured by red, ended 2027-01-15T12:00:00Z")
   })
 }
 

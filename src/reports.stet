@@ -6,8 +6,8 @@ pub type Finding =
   | poured(ended: Moment?)  // With no time, the pour has just ended.
   | untouched
 
-// `is_unclaimed` says that the work was done without a claim, or before it. Such work has to be
-// recorded to be protected, but the crew has to say so, since a wrong name or date looks the same.
+// `is_unclaimed` says that the work was done without a claim. Such work has to be recorded to be
+// protected, but the crew has to say so, since a wrong name looks the same.
 pub data Report { rig: Name, finding: Finding, is_unclaimed: Bool = false }
 
 pub type Refusal =
@@ -59,15 +59,8 @@ pub fn apply(state: State, report: Report, now: Moment) -> State {
   claim if succeeds { (result is :planned) == (report.finding is :untouched) }
   claim if succeeds { is_as_reported(state, result, report, now) }
 
-  // A wrong date can't have fresh concrete taken for old, nor a wrong name leave the real pour
-  // unrecorded, unless the crew says that the work had no claim.
-  claim if succeeds and result is :poured(pour) and not report.is_unclaimed {
-    match state {
-      :planned => false
-      :claimed(work) | :bored(work) => pour.ended >= work.since
-      :poured(_) => true
-    }
-  }
+  // A wrong name can't leave the real pour unrecorded, unless the crew says that it had no claim.
+  claim if succeeds and result is :poured(_) and state is :planned { report.is_unclaimed }
 
   // A crew can always report its own hole or pour, so it's never left with work that it can't end.
   claim if state is :claimed(work) | :bored(work) and work.rig == report.rig {
@@ -98,17 +91,17 @@ pub fn apply(state: State, report: Report, now: Moment) -> State {
       :claimed(work) | :bored(work) => :bored(work)
       :poured(_) => fail Refusal.goes_backward
     }
-    :poured(ended) => :poured(Pour { rig: report.rig, ended: pour_end(state, report, ended, now) })
+    :poured(ended) => :poured(Pour { rig: report.rig, ended: pour_end(state, ended, now) })
   }
 }
 
-fn pour_end(state: State, report: Report, stated: Moment?, now: Moment) -> Moment {
+fn pour_end(state: State, stated: Moment?, now: Moment) -> Moment {
   if stated is none and state is :poured(pour) { return pour.ended }
   ended = stated else now
   if ended > now { fail Refusal.ends_in_future }
   match state {
     :planned => {}
-    :claimed(work) | :bored(work) => if ended < work.since and not report.is_unclaimed {
+    :claimed(work) | :bored(work) => if ended < work.since {
       fail Refusal.ends_before_start(work.since)
     }
     :poured(pour) => if ended < pour.ended { fail Refusal.shortens_wait }

@@ -35,8 +35,14 @@ test "a pour ends between its claim and now" {
   expect by_red(bored("red"), :poured(noon)) == poured("red", noon)
 }
 
+test "saying that the work had no claim doesn't let a pour end before its start" {
+  state = each(claimed("red"), bored("red"))
+  expect without_claim(state, :poured(noon - each(1us, 1h))) fails Refusal.ends_before_start(_)
+  expect without_claim(state, :poured(noon)) == poured("red", noon)
+}
+
 test "a clock that has been set back can't date a pour before its claim" {
-  report = Report { rig: "red", finding: :poured(none) }
+  report = Report { rig: "red", finding: :poured(none), is_unclaimed: each(false, true) }
   expect apply(bored("red"), report, noon - 24h) fails Refusal.ends_before_start(_)
 }
 
@@ -51,7 +57,6 @@ test "work without a claim is recorded only if the crew says that's what it was"
   expect by_red(:planned, each(Finding.bored, Finding.poured(none))) fails :not_claimed
   expect without_claim(:planned, :bored) == :bored(Work { rig: "red", since: evening })
   expect without_claim(:planned, :poured(noon - 99h)) == poured("red", noon - 99h)
-  expect without_claim(claimed("red"), :poured(noon - 1h)) == poured("red", noon - 1h)
 }
 
 test "a report that's repeated later changes nothing" {

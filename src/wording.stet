@@ -143,7 +143,7 @@ pub fn refusal_text(refused: Refused) -> Text {
     :goes_backward => "That can't be taken back"
     :ends_in_future => "A pour can't be reported before it has ended"
     :ends_before_start(since) =>
-      "The pour would end before its work began at {time_text(since)}. Add --unclaimed if it did"
+      "The pour would end before its work began at {time_text(since)}. Check the time"
     :shortens_wait => "A pour's end can only be corrected to a later time"
   }
 
