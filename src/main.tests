@@ -289,6 +289,30 @@ test "work without a claim is recorded, and the crews near it are warned" with s
   })
 }
 
+test "a hole on another rig's claim is recorded, and that rig can't free it" with scenarios {
+  with_saved_site(`{"is": "claimed", "rig": "red", "since": "2026-03-01T08:00:00Z"}`, () => {
+    expect run_command("site bored W1 --rig blue --unclaimed") == says(
+      "recorded: W1 is bored by blue\nwarning: red had claimed W1, and no longer holds it. Tell that crew"
+    )
+    expect run_command("site untouched W1 --rig red")
+      == refuses(["not recorded: W1 is bored by blue. Only that rig can report on it"])
+    expect run_command("site claim W2 --rig red").stdout.contains("W1 is in the way until it's")
+
+    // The hole has kept the claim's start.
+    expect run_command("site poured W1 --rig blue --ended 2026-03-01T08:00:00Z")
+      == says("recorded: W1 is poured by blue, ended 2026-03-01T08:00:00Z")
+  })
+}
+
+test "a crew that reports other work on another rig's claim is told what to do" with scenarios {
+  report = each("poured W1 --unclaimed", "poured W1", "bored W1")
+  with_saved_site(`{"is": "claimed", "rig": "red", "since": "2026-03-01T08:00:00Z"}`, () => {
+    expect run_command("site {report} --rig blue") == refuses([
+      "not recorded: W1 is claimed by red. If your rig drilled it, report that first with bored --unclaimed",
+    ])
+  })
+}
+
 test "a pour that's reported twice keeps its first end, and says so" with scenarios {
   with_site(() => {
     run_all(["poured B --rig red --unclaimed --ended 2027-01-15T09:00:00Z"])
