@@ -123,7 +123,8 @@ pub fn Model.report(edit self, rig: Str, pile: Int, news: News, is_unclaimed: Bo
   stage = @stages[pile]
   is_allowed = match stage {
     :planned => is_unclaimed or news is :untouched
-    :claimed(owner) | :bored(owner) | :poured(owner, _) => owner == rig
+    :claimed(owner) => owner == rig or (news is :bored and is_unclaimed)
+    :bored(owner) | :poured(owner, _) => owner == rig
   }
 
   if not is_allowed { return false }

@@ -19,17 +19,18 @@ pub type Refusal =
   | shortens_wait
 
 // Whether a pile may go from one state to the other by any command at all. Work keeps its start,
-// and its pour ends no earlier, so no series of commands can have fresh concrete taken for old.
+// and its pour ends no earlier, so no series of commands can have fresh concrete taken for old. A
+// hole or a pour also keeps its rig.
 pub spec fn keeps_ground_safe(was: State, next: State) -> Bool {
   match was {
     :planned => true
     :claimed(work) | :bored(work) => match next {
       :planned => was is :claimed(_)
       :claimed(_) => next == was
-      :bored(hole) => hole.since == work.since
-      :poured(pour) => pour.ended >= work.since
+      :bored(hole) => hole.since == work.since and (hole.rig == work.rig or was is :claimed(_))
+      :poured(pour) => pour.ended >= work.since and pour.rig == work.rig
     }
-    :poured(pour) => next is :poured(later) and later.ended >= pour.ended
+    :poured(pour) => next is :poured(later) and later.ended >= pour.ended and later.rig == pour.rig
   }
 }
 

@@ -405,6 +405,11 @@ pub fn Area.record(take self, report: Report) -> Receipt {
     }
   }
 
+  // Whoever has claimed the pile, only a failed save keeps a new hole off the record.
+  claim if fails and report.finding is :bored and report.is_unclaimed {
+    if old @position.state is :planned | :claimed(_) { Area.save failed }
+  }
+
   // The warnings name exactly the claims and open holes that are now in this pile's zone.
   claim if succeeds {
     result.endangered == (old @neighbors).filter(other => {
