@@ -1,10 +1,6 @@
 # Notes
 
 ## Open questions
-- **What if a crew drills a pile that another rig has claimed?** Here it can't record that, even
-  with `--unclaimed`, and the other rig can then free the ground with `untouched`. The hole is only
-  protected if it's reported under that rig's name, or after that. The alternative is to let
-  `--unclaimed` take the pile over, and warn its holder.
 - **Should damage that leaves a file valid be noticed?** It isn't here, which falls short of rule 3:
   one changed digit in the table or in a pour's year shrinks or ends a zone. A checksum in each file
   would catch that, though not a restored old copy. It would also stop repairs by hand, and every
@@ -37,6 +33,8 @@
 7. `claim` exits with 0 only if the pile that it names is saved for that rig, and is clear.
 8. A report that puts another crew's claim or open hole in a zone warns of it.
 9. No report, with any flags, dates the pour of a claimed or bored pile before its recorded start.
+10. A crew can always record a hole that it drilled on a planned or claimed pile, and no other rig
+    can then free that ground, even by a command that's running at the same moment.
 
 ## Other rules
 - Exactly the table's distance is far enough, and exactly its age is old enough.
@@ -50,7 +48,9 @@
   told about the one that blocks the fewest.
 - A rig holds one unreported claim at a time, but may have several holes waiting for concrete. If it
   asks again it gets the same claim, or is told to stop if that pile is no longer clear.
-- Only the rig that's named on a pile can report on it.
+- Only the rig that's named on a pile can report on it, except that `bored --unclaimed` takes over
+  another rig's claim. A hole or a pour is never taken over. The warning about the lost claim comes
+  before any other, and a repeat of the report doesn't give it.
 - A pile's start is the second in which it was claimed, or else reported as bored, and `status`
   shows it. A pour may end exactly then, but not in the future. Reporting it again keeps the first
   end, unless `--ended` gives a later one.

@@ -87,6 +87,9 @@ pub fn request(site: Site, rig: Name, wish: Wish) -> Reply {
       and if seen.holds_nothing(rig) { result.is_fair(seen, rig_at.center, within) }
   }
 
+  // A crew that would take any nearby pile is never turned away because one has gone to another.
+  claim if succeeds and wish is :near(_, _) { result is not :taken(_) }
+
   // A crew that names its pile is only refused for what the survey or the locked squares show.
   claim if succeeds and wish is :exactly(wanted) {
     if result is :holds_another(held) {
@@ -110,7 +113,9 @@ pub fn request(site: Site, rig: Name, wish: Wish) -> Reply {
     seen = site.survey()
     if seen.held_by(rig) is some(held) {
       if wish is :exactly(pile) and pile != held { return :holds_another(held) }
-      return try_pile(site, rig, held)
+      reply = try_pile(site, rig, held)
+      if reply is not :taken(_) { return reply }
+      continue  // Another rig has just reported a hole there, so this one may claim again.
     }
 
     match wish {
@@ -162,7 +167,7 @@ fn try_pile(site: Site, rig: Name, pile: Pile) -> Reply {
   }
 }
 
-// The rig's lock keeps a report from ending the claim that a request has just found.
+// The rig's lock keeps its own report from ending the claim that a request has just found.
 pub fn report(site: Site, pile: Pile, news: Report) -> Receipt {
   claim before Site.lock_area(_, _) { Site.lock_rig(rig: news.rig) returned _ }
 

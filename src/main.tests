@@ -313,6 +313,27 @@ test "a crew that reports other work on another rig's claim is told what to do" 
   })
 }
 
+test "a rig whose claim was drilled by another is warned first, and may claim again"
+    with scenarios {
+  with_site(() => {
+    run_all(["claim B --rig red", "bored C --rig green --unclaimed"])
+    expect run_command("site bored B --rig blue --unclaimed").stdout.lines() == [
+      "recorded: B is bored by blue",
+      "warning: red had claimed B, and no longer holds it. Tell that crew",
+      "warning: B isn't clear",
+      "  C is in the way until it's reported: bored by green",
+      "warning: C is bored by green, and is too near B. Tell that crew",
+    ]
+
+    for report in ["bored B", "bored B --unclaimed", "poured B --unclaimed"] {
+      expect run_command("site {report} --rig red")
+        == refuses(["not recorded: B is bored by blue. Only that rig can report on it"])
+    }
+
+    run_all(["claim E --rig red", "bored B --rig blue --unclaimed"])
+  })
+}
+
 test "a pour that's reported twice keeps its first end, and says so" with scenarios {
   with_site(() => {
     run_all(["poured B --rig red --unclaimed --ended 2027-01-15T09:00:00Z"])
@@ -431,6 +452,7 @@ table ReportOnB | command: Str {
   bored         | "site bored B --rig red"
   poured        | "site poured B --rig red --ended 2027-01-15T13:00:00Z"
   untouched     | "site untouched B --rig red"
+  taken_over    | "site bored B --rig blue --unclaimed"
 }
 
 fn with_claim_on_b(scene: fn()) {
@@ -455,6 +477,23 @@ test "a report and a neighbor's claim act as if one came after the other" with s
     } else {
       check_together(request, report.command)
     }
+  })
+}
+
+test "a hole on a claim and any command for that pile act as if one came after the other"
+    with scenarios {
+  hole = ReportOnB.taken_over.command
+  other = each(
+    "site untouched B --rig red",
+    "site bored B --rig red",
+    ReportOnB.poured.command,
+    "site claim B --rig red",
+    "site claim E --rig red",
+    "site bored B --rig green --unclaimed",
+  )
+
+  with_claim_on_b(() => {
+    if each(false, true) { check_together(hole, other) } else { check_together(other, hole) }
   })
 }
 
@@ -562,7 +601,7 @@ test "a crew that loses a race for the best pile gets the next one" with scenari
   with_site(() => check_together(first, "site claim --rig {each("red", "blue")} --near C"))
 }
 
-test "a rig's request and its own report act as if one came after the other" with scenarios {
+test "a rig's request and a report on its claim act as if one came after the other" with scenarios {
   report = each(ReportOnB.all)
   with_claim_on_b(() => check_together("site claim --rig red --near E", report.command))
 }
@@ -910,6 +949,7 @@ fn send(edit expected: Model, report: AnyReport) {
 
   set_clock(noon + 1h * expected.hour)
   reply = run_command("site {words} --rig {rig.name}")
+  losers = Rig.all.filter(other => other != rig and expected.held_by(other.name) == pile)
   if not expected.report(rig.name, pile, news, is_unclaimed) {
     expect reply.exit_code == 1 and reply.stdout.starts_with("not recorded: P{pile} ")
     return
@@ -918,7 +958,12 @@ fn send(edit expected: Model, report: AnyReport) {
   expect reply.exit_code == 0 and reply.stdout.starts_with("recorded: P{pile} ")
   expect listed_piles(reply.stdout) == model.names(expected.threats(pile))
   warned = reply.stdout.lines().filter(line => line.ends_with("Tell that crew"))
-  expect warned.map(line => copy line.trim_prefix("warning: ").cut(' ').0).sorted()
+  for at, loser in losers {
+    expect warned[at]
+      == "warning: {loser.name} had claimed P{pile}, and no longer holds it. Tell that crew"
+  }
+
+  expect warned[losers.size..].map(line => copy line.trim_prefix("warning: ").cut(' ').0).sorted()
     == model.names(expected.threatened_by(pile))
 }
 

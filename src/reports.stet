@@ -13,6 +13,7 @@ pub data Report { rig: Name, finding: Finding, is_unclaimed: Bool = false }
 pub type Refusal =
   | not_claimed
   | other_rig
+  | needs_hole_first  // It's another rig's claim, which only a hole can take over.
   | goes_backward
   | ends_in_future
   | ends_before_start(since: Moment)
@@ -56,7 +57,10 @@ pub fn apply(state: State, report: Report, now: Moment) -> State {
     keeps_ground_safe(state, result) and result is not :claimed(_)
   }
 
-  claim if state.rig() is some(rig) and rig != report.rig { fails }
+  claim if state.rig() is some(rig) and rig != report.rig {
+    succeeds == (state is :claimed(_) and report.finding is :bored and report.is_unclaimed)
+  }
+
   claim if succeeds { (result is :planned) == (report.finding is :untouched) }
   claim if succeeds { is_as_reported(state, result, report, now) }
 
@@ -77,7 +81,11 @@ pub fn apply(state: State, report: Report, now: Moment) -> State {
     fails == (report.finding is :poured(some(ended)) and ended > now)
   }
 
-  if state.rig() is some(rig) and rig != report.rig { fail Refusal.other_rig }
+  if state.rig() is some(rig) and rig != report.rig {
+    if state is not :claimed(_) or report.finding is :untouched { fail Refusal.other_rig }
+    if report.finding is not :bored or not report.is_unclaimed { fail Refusal.needs_hole_first }
+  }
+
   if state is :planned and report.finding is not :untouched and not report.is_unclaimed {
     fail Refusal.not_claimed
   }
@@ -89,7 +97,7 @@ pub fn apply(state: State, report: Report, now: Moment) -> State {
     }
     :bored => match state {
       :planned => :bored(Work { rig: report.rig, since: now.round_down(1s) })
-      :claimed(work) | :bored(work) => :bored(work)
+      :claimed(work) | :bored(work) => :bored(Work { rig: report.rig, since: work.since })
       :poured(_) => fail Refusal.goes_backward
     }
     :poured(ended) => :poured(Pour { rig: report.rig, ended: pour_end(state, ended, now) })

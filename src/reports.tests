@@ -22,11 +22,20 @@ test "a hole or a pour can't be taken back" {
   expect by_red(poured("red", noon), each(Finding.untouched, Finding.bored)) fails :goes_backward
 }
 
-test "a rig can't report on another's pile" {
-  state = each(claimed("blue"), bored("blue"), poured("blue", noon))
+test "a rig can't report on another's hole or pour" {
+  state = each(bored("blue"), poured("blue", noon))
   finding = each(Finding.untouched, Finding.bored, Finding.poured(none))
   expect by_red(state, finding) fails :other_rig
   expect without_claim(state, finding) fails :other_rig
+}
+
+test "another rig's claim can only be taken over by a hole, which keeps its start" {
+  state = claimed("blue")
+  expect without_claim(state, :bored) == bored("red")
+  expect by_red(state, each(Finding.bored, Finding.poured(none))) fails :needs_hole_first
+  expect without_claim(state, :poured(none)) fails :needs_hole_first
+  expect by_red(state, :untouched) fails :other_rig
+  expect without_claim(state, :untouched) fails :other_rig
 }
 
 test "a pour ends between its claim and now" {
@@ -60,7 +69,7 @@ test "work without a claim is recorded only if the crew says that's what it was"
 }
 
 test "a report that's repeated later changes nothing" {
-  state = each(State.planned, claimed("red"), bored("red"), poured("red", noon))
+  state = each(State.planned, claimed("red"), claimed("blue"), bored("red"), poured("red", noon))
   finding = each(Finding.untouched, Finding.bored, Finding.poured(none), Finding.poured(noon + 1h))
   report = Report { rig: "red", finding, is_unclaimed: each(false, true) }
   once = apply(state, report, evening) catch _ { return }

@@ -384,6 +384,7 @@ pub data Refused { position: Position, reason: Refusal }
 pub data Receipt {
   position: Position,
   is_repeat: Bool,
+  taken_from: Name?,  // the other rig whose claim this hole has ended
   in_the_way: List<Obstacle>,
   endangered: List<Position>,
 }
@@ -410,6 +411,13 @@ pub fn Area.record(take self, report: Report) -> Receipt {
     if old @position.state is :planned | :claimed(_) { Area.save failed }
   }
 
+  // No rig loses its claim to another without a warning, and none is said to that hasn't.
+  claim if succeeds {
+    every rig: Name {
+      (result.taken_from == rig) == ((old @position.state).is_claim_of(rig) and rig != report.rig)
+    }
+  }
+
   // The warnings name exactly the claims and open holes that are now in this pile's zone.
   claim if succeeds {
     result.endangered == (old @neighbors).filter(other => {
@@ -432,6 +440,7 @@ pub fn Area.record(take self, report: Report) -> Receipt {
   Receipt {
     position,
     is_repeat: state == @position.state,
+    taken_from: if @position.state.rig() != report.rig { @position.state.rig() } else { none },
     in_the_way: if state.is_active() { @obstacles() } else { [] },
     endangered: @neighbors.filter(other => {
       other.state.is_active()

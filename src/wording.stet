@@ -119,6 +119,10 @@ pub fn reply_text(reply: Reply, rig: Name) -> Text {
 pub fn receipt_text(receipt: Receipt) -> Text {
   name = receipt.position.pile.name
   var text = "recorded: {position_text(receipt.position)}\n"
+  if receipt.taken_from is some(rig) {
+    text.add("warning: {rig} had claimed {name}, and no longer holds it. Tell that crew\n")
+  }
+
   if receipt.is_repeat and receipt.position.state is :poured(_) {
     text.add(
       "  that end was recorded before. If the pour ended later, give the time with --ended\n"
@@ -140,6 +144,7 @@ pub fn refusal_text(refused: Refused) -> Text {
   reason = match refused.reason {
     :not_claimed => "Add --unclaimed if the work was done without a claim"
     :other_rig => "Only that rig can report on it"
+    :needs_hole_first => "If your rig drilled it, report that first with bored --unclaimed"
     :goes_backward => "That can't be taken back"
     :ends_in_future => "A pour can't be reported before it has ended"
     :ends_before_start(since) =>
