@@ -398,6 +398,20 @@ test "a corrected pour warns of a claim that it now reaches" with scenarios {
   })
 }
 
+test "a pour that's near fresh concrete warns of it, whichever ended first" with scenarios {
+  with_saved_site(`{"is": "poured", "rig": "red", "ended": "2026-03-01T08:00:00Z"}`, () => {
+    expect run_command("site poured W2 --rig blue --unclaimed --ended 2026-03-03T07:59:59Z")
+      == says(
+        "recorded: W2 is poured by blue, ended 2026-03-03T07:59:59Z\nwarning: W1 is poured by red, ended 2026-03-01T08:00:00Z, and was too near W2 while one was fresh. Tell the engineer"
+      )
+    expect run_command("site poured W2 --rig blue --ended 2026-03-03T08:00:00Z")
+      == says("recorded: W2 is poured by blue, ended 2026-03-03T08:00:00Z")
+    expect run_command("site poured W1 --rig red --ended 2026-03-01T09:00:00Z") == says(
+      "recorded: W1 is poured by red, ended 2026-03-01T09:00:00Z\nwarning: W2 is poured by blue, ended 2026-03-03T08:00:00Z, and was too near W1 while one was fresh. Tell the engineer"
+    )
+  })
+}
+
 test "a crew with an open hole is warned of new work or concrete near it" with scenarios {
   report = each("bored", "poured")
   with_site(() => {
