@@ -979,6 +979,10 @@ fn send(edit expected: Model, report: AnyReport) {
 
   expect warned[losers.size..].map(line => copy line.trim_prefix("warning: ").cut(' ').0).sorted()
     == model.names(expected.threatened_by(pile))
+
+  for_engineer = expected.engineer_warnings(pile)
+  expect reply.stdout.count("Tell the engineer") == for_engineer.size
+  expect reply.stdout.ends_with(for_engineer.map(line => "{line}\n").join(""))
 }
 
 fn expect_status(expected: Model) {
@@ -1000,6 +1004,20 @@ test "any report, its warnings and the status match the model" (
       send(edit expected, report)
       play(edit expected, step)
       expect_status(expected)
+    }
+  })
+}
+
+// Each pile is poured, and then has its end repeated or corrected.
+test "a pour warns of exactly the pours that the model does" (
+  spots: [Spot; 12],
+  ends: [model.HoursAgo; 24],
+) with scenarios {
+  with_model(spots, (edit expected) => {
+    for turn, hours_ago in ends {
+      pile = turn % 12
+      rig = Rig.all[pile % 3]
+      send(edit expected, AnyReport { rig, pile, news: :poured(hours_ago), is_unclaimed: true })
     }
   })
 }

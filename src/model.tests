@@ -161,6 +161,25 @@ pub fn Model.threatened_by(self, pile: Int) -> List<Int> {
   @piles_where(other => @threats(other).has(pile))
 }
 
+// The warning about each other pour with which this pile's pour breaks a row of the table.
+pub fn Model.engineer_warnings(self, pile: Int) -> List<Text> {
+  :poured(_, own_end) = @stages[pile] else return []
+  var lines = List<Text>()
+  for other, stage in @stages {
+    :poured(rig, ended) = stage else continue
+    is_broken = rows.any(((hours, meters)) => {
+      @gap_squared(pile, other) < meters * meters and -hours < ended - own_end < hours
+    })
+
+    if other != pile and is_broken {
+      pour = "P{other} is poured by {rig}, ended {hour_text(ended)}"
+      lines.push("warning: {pour}, and was too near P{pile} while one was fresh. Tell the engineer")
+    }
+  }
+
+  lines.sorted()
+}
+
 pub fn hour_text(hour: Int) -> Text { time.Timestamp.of(noon + 1h * hour).text() }
 
 pub fn names(piles: [Int]) -> List<Text> { piles.map(pile => "P{pile}").sorted() }
