@@ -5,10 +5,6 @@
   one changed digit in the table or in a pour's year shrinks or ends a zone. A checksum in each file
   would catch that, though not a restored old copy. It would also stop repairs by hand, and every
   crew would have to update at once.
-- **Should a late report say what it may already have harmed?** Here it warns only of claims and
-  open holes in its zone now. `poured --unclaimed` beside fresh concrete gets no warning, and nor
-  does a corrected end whose neighbor has since been poured. The alternative is to list those piles
-  too.
 - **Should `--near` pass over a pile whose squares a stuck command has locked?** Here it exits with
   4, even if a worse pile within reach is clear. The crew can name that pile instead.
 - **Is a distance measured between centers?** It is here, since the brief gives no diameters. An
@@ -35,6 +31,8 @@
 9. No report, with any flags, dates the pour of a claimed or bored pile before its recorded start.
 10. A crew can always record a hole that it drilled on a planned or claimed pile, and no other rig
     can then free that ground, even by a command that's running at the same moment.
+11. A recorded pour warns of exactly the poured piles with which it breaks the table, in whichever
+    map square they lie.
 
 ## Other rules
 - Exactly the table's distance is far enough, and exactly its age is old enough.
@@ -56,6 +54,7 @@
   end, unless `--ended` gives a later one.
 - Work without a claim, and a later end to a pour, are recorded even if they put another crew in a
   zone. The report then warns of it, and `status` marks that crew's pile TOO NEAR.
+- Warnings for the engineer come last, sorted by name. Two pours never break a row of 0 hours.
 - `status`, and the search for a nearby pile, read without locks, and start again if anyone saves
   meanwhile. So they see the site as it was at one moment while they ran, which may be out of date
   by the time that they answer. A claim is always checked again under the locks.

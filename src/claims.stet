@@ -1,10 +1,10 @@
 // Carries out a rig's requests and reports, each in that rig's turn.
 import ./map { Point, squared_distance }
-import ./piles { Name, Pile, Position }
+import ./piles { Name, Pile, Position, State }
 import ./reports { Report }
 import ./site { Area, Receipt, Site, is_saved_and_clear }
 import ./survey { Reach, Survey }
-import ./zones { Obstacle }
+import ./zones { Obstacle, break_a_row }
 
 pub type Wish = exactly(Pile) | near(rig_at: Pile, within: Reach)
 
@@ -170,6 +170,20 @@ fn try_pile(site: Site, rig: Name, pile: Pile) -> Reply {
 // The rig's lock keeps its own report from ending the claim that a request has just found.
 pub fn report(site: Site, pile: Pile, news: Report) -> Receipt {
   claim before Site.lock_area(_, _) { Site.lock_rig(rig: news.rig) returned _ }
+
+  // No pour is missed for being in another square: a pile that wasn't read couldn't break the
+  // table with this one, whatever its state.
+  claim if succeeds {
+    any Site.lock_area(_, _) returned area {
+      result.clashing_pours
+          == area.neighbors.filter(other => break_a_row(site.plan.spacing, result.position, other))
+        and every other in site.plan.piles, state: State {
+          if break_a_row(site.plan.spacing, result.position, Position { pile: other, state }) {
+            other == pile or area.neighbors.any(neighbor => neighbor.pile == other)
+          }
+        }
+    }
+  }
 
   _turn = site.lock_rig(news.rig)
   site.lock_area(pile).record(news)

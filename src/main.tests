@@ -412,6 +412,28 @@ test "a pour that's near fresh concrete warns of it, whichever ended first" with
   })
 }
 
+test "a repeated pour names each pour that it clashes with, last and by name" with scenarios {
+  with_sheets(() => {
+    // Z, Y and X are read in that order, and each is in another square than P.
+    write_file("piles.csv", "name,x,y\nP,1,1\nZ,-1,-1\nY,-1,1\nX,1,-1\nQ,2,2\n")
+    expect run_command(init_command).exit_code == 0
+    pour = "--rig red --unclaimed --ended 2027-01-15T11:00:00Z"
+    run_all(["P", "Y", "Z", "X"].map(pile => "poured {pile} {pour}"))
+    run_all(["bored Q --rig blue --unclaimed"])
+    lines: List<Text> = [
+      "recorded: P is poured by red, ended 2027-01-15T11:00:00Z",
+      "  that end was recorded before. If the pour ended later, give the time with --ended",
+      "warning: Q is bored by blue, and is too near P. Tell that crew",
+    ]
+
+    for_engineer = ["X", "Y", "Z"].map(pile => {
+      "warning: {pile} is poured by red, ended 2027-01-15T11:00:00Z, and was too near P while one was fresh. Tell the engineer"
+    })
+
+    expect run_command("site poured P --rig red") == says((lines + for_engineer).join("\n"))
+  })
+}
+
 test "a crew with an open hole is warned of new work or concrete near it" with scenarios {
   report = each("bored", "poured")
   with_site(() => {
@@ -508,6 +530,13 @@ test "a hole on a claim and any command for that pile act as if one came after t
 
   with_claim_on_b(() => {
     if each(false, true) { check_together(hole, other) } else { check_together(other, hole) }
+  })
+}
+
+test "of two pours at once in different squares, the second warns of the first" with scenarios {
+  pour = "--unclaimed --ended 2027-01-15T11:00:00Z"
+  with_site(() => {
+    check_together("site poured B --rig red {pour}", "site poured D --rig blue {pour}")
   })
 }
 

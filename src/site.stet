@@ -19,7 +19,7 @@ import ./plan { Design, Plan }
 import ./reports { Refusal, Report, is_as_reported, keeps_ground_safe }
 import ./spacing { Spacing }
 import ./survey { Survey }
-import ./zones { Ground, Obstacle, forbids }
+import ./zones { Ground, Obstacle, break_a_row, forbids }
 
 pub data Damaged { file: Text, reason: Text }
 pub data Busy { lock: Text }
@@ -387,6 +387,7 @@ pub data Receipt {
   taken_from: Name?,  // the other rig whose claim this hole has ended
   in_the_way: List<Obstacle>,
   endangered: List<Position>,
+  clashing_pours: List<Position>,  // which this pour may have harmed, or been harmed by
 }
 
 // The latest save succeeded, and gave the pile of this name the state that its crew reported.
@@ -431,6 +432,12 @@ pub fn Area.record(take self, report: Report) -> Receipt {
     result.in_the_way == (old self).obstacles()
   }
 
+  // If it's a pour, they name exactly the other pours with which it breaks the table.
+  claim if succeeds {
+    result.clashing_pours
+      == (old @neighbors).filter(other => break_a_row(old @spacing, result.position, other))
+  }
+
   state = reports.apply(@position.state, report, @now) catch reason {
     fail Refused { position: @position, reason }
   }
@@ -446,5 +453,6 @@ pub fn Area.record(take self, report: Report) -> Receipt {
       other.state.is_active()
         and zones.obstacle(@spacing, position, other.pile.center, @now) is not none
     }),
+    clashing_pours: @neighbors.filter(other => zones.pours_clash(@spacing, position, other)),
   }
 }

@@ -137,6 +137,11 @@ pub fn receipt_text(receipt: Receipt) -> Text {
     text.add("warning: {position_text(other)}, and is too near {name}. Tell that crew\n")
   }
 
+  for other in receipt.clashing_pours.sorted_by(pour => pour.pile.name[..]) {
+    harm = "was too near {name} while one was fresh"
+    text.add("warning: {position_text(other)}, and {harm}. Tell the engineer\n")
+  }
+
   text
 }
 

@@ -121,6 +121,34 @@ pub proof fn Ground.opens_with_last_obstacle(self, in_the_way: [Obstacle], now: 
   claim @opens_at(opening(in_the_way, now), now)
 }
 
+// Whether both piles are poured, nearer than a row's distance and less than its hours apart.
+pub spec fn break_a_row(spacing: Spacing, a: Position, b: Position) -> Bool {
+  a.state is :poured(one) and b.state is :poured(other) and any row in spacing.rows {
+    apart = (one.ended.micros() - other.ended.micros()) * 100
+    limit = row.until_hours.units * 3_600_000_000
+    are_closer(a.pile.center, b.pile.center, row.distance) and -limit < apart < limit
+  }
+}
+
+// A pour doesn't record when its drilling began, so this goes by the two ends alone.
+pub fn pours_clash(spacing: Spacing, a: Position, b: Position) -> Bool {
+  claim result == break_a_row(spacing, a, b)
+
+  // The engineer hears of a pair just if the later pour ended inside the earlier one's zone.
+  claim if a.state is :poured(one) and b.state is :poured(other) {
+    result
+      == if one.ended <= other.ended {
+        forbids(spacing, a, b.pile.center, other.ended)
+      } else {
+        forbids(spacing, b, a.pile.center, one.ended)
+      }
+  }
+
+  (:poured(one), :poured(other)) = (a.state, b.state) else return false
+  wait = spacing.wait_between(a.pile.center, b.pile.center) else return false
+  (one.ended - other.ended).abs() < wait
+}
+
 // The circle to keep clear around a pile, and when it next shrinks. That's none for active work.
 pub data Zone { radius: Distance, until: Moment? }
 

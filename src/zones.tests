@@ -42,6 +42,23 @@ test "a clock that has been set back doesn't shorten a wait" {
   expect opens([east(5, poured(noon))], noon - 100h) == noon + 12h
 }
 
+test "two pours clash if they're too near in both place and time, in either order" {
+  order = each(1, -1)
+  first = east(0, poured(noon))
+  waits: [(map.Coordinate, Duration)] = [(7.999999, 12h), (3, 12h), (2.999999, 48h), (0, 48h)]
+  for (x, wait) in waits {
+    expect pours_clash(table_of_two, first, east(x, poured(noon + (wait - 1us) * order)))
+    expect not pours_clash(table_of_two, first, east(x, poured(noon + wait * order)))
+  }
+
+  expect not pours_clash(table_of_two, first, east(8, poured(noon)))
+}
+
+test "a row of 0 hours is never broken by two pours, even if they end together" {
+  spacing = Spacing { rows: [Row { until_hours: 0, distance: 8 }] }
+  expect not pours_clash(spacing, east(0, poured(noon)), east(1, poured(noon)))
+}
+
 test "a zone lasts as long as the last row of its width" {
   spacing = Spacing {
     rows: [

@@ -21,3 +21,11 @@ grep -q '^claimed P19500 ' out
 "$PROGRAM" site status > out
 test "$(grep -c 'opens .* (P19500)$' out)" = 14
 test "$(grep -c ' clear$' out)" = 19985
+
+# This pile is 7.5 m from that corner.
+"$PROGRAM" site poured P18000 --rig blue --unclaimed > out
+test "$(grep -c '^warning: P19500 is poured by red, .* Tell the engineer$' out)" = 1
+
+"$PROGRAM" site claim P10250 --rig red
+"$PROGRAM" site bored P10250 --rig blue --unclaimed > out
+grep -q '^warning: red had claimed P10250, ' out
