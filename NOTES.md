@@ -1,26 +1,19 @@
 # Notes
 
 ## Open questions
-- **Should damage that leaves a file valid be noticed?** It isn't here, which falls short of rule 3:
-  one changed digit in the table or in a pour's year shrinks or ends a zone. A checksum in each file
-  would catch that, though not a restored old copy. It would also stop repairs by hand, and every
-  crew would have to update at once.
-- **Should `--near` pass over a pile whose squares a stuck command has locked?** Here it exits with
-  4, even if a worse pile within reach is clear. The crew can name that pile instead.
-- **Is a distance measured between centers?** It is here, since the brief gives no diameters. An
-  engineer who means the clear ground between two piles has to add the diameter in the table.
-- **What ends an abandoned hole?** The brief names only pours. A hole that is backfilled has to be
-  reported as poured, and its pile can't be claimed again.
-- **Can the piles or the table change during the job?** Not here: they are fixed when the site is
-  set up. A revision needs a new site, with the work so far reported to it.
+- **Does "always" in rule 10 reach a damaged or locked square?** It doesn't here. Like any report, a
+  hole exits with 3 if its square or one next to it is damaged, and with 4 if one stays locked, and
+  has to be sent again. The alternative is to read only its own square, and miss some warnings.
 
 ## Rules that must always hold
 1. Two claims are never closer than the engineer's spacing, even if they lie in different map
    squares or are asked for at the same instant.
 2. Nobody is given a pile too near fresh concrete, and the wait runs from the recorded end of the
    pour.
-3. A claim or a bored hole stays restricted until its crew reports on it. No crash, power cut,
-   damaged file or passing of time frees it, and a bored hole ends only in a pour.
+3. A claim or a bored hole stays restricted until the crew that holds it reports on it, and a bored
+   hole ends only in a pour. No crash, power cut or passing of time frees it, and nor does a file
+   that's missing, can't be read or parsed, or lists the wrong piles. A file that has been changed
+   into another valid one is believed.
 4. What a crew was told is recorded stays recorded, and a command that was cut short can be run
    again without taking a second pile.
 5. A crew isn't turned away while a nearby pile is clear, and it gets the one that blocks the
@@ -35,7 +28,11 @@
     map square they lie.
 
 ## Other rules
+- Distances are between centers. An engineer who means the clear ground between two piles has to add
+  the diameter in the table.
 - Exactly the table's distance is far enough, and exactly its age is old enough.
+- The piles and the table are fixed when the site is set up. A revision needs a new site, with the
+  work so far reported to it.
 - Lengths have up to six decimal places and hours up to two. More are refused, and never rounded.
 - A table's hours have to rise from row to row, and its distances can't.
 - Names are case-sensitive. Two piles can't share a name, but they can share a place. `init` refuses
@@ -44,11 +41,14 @@
   already. Ties go to the nearest pile, and then to the first in the engineer's list.
 - A pile that's waiting for active work has no known opening. If every nearby pile is, the crew is
   told about the one that blocks the fewest.
+- `--near` exits with 4 if the lock of its best pile stays busy, even if a worse pile within reach
+  is clear. The crew can name that pile instead.
 - A rig holds one unreported claim at a time, but may have several holes waiting for concrete. If it
   asks again it gets the same claim, or is told to stop if that pile is no longer clear.
 - Only the rig that's named on a pile can report on it, except that `bored --unclaimed` takes over
   another rig's claim. A hole or a pour is never taken over. The warning about the lost claim comes
   before any other, and a repeat of the report doesn't give it.
+- A hole that's backfilled has to be reported as poured, and its pile can't be claimed again.
 - A pile's start is the second in which it was claimed, or else reported as bored, and `status`
   shows it. A pour may end exactly then, but not in the future. Reporting it again keeps the first
   end, unless `--ended` gives a later one.
@@ -59,6 +59,7 @@
   meanwhile. So they see the site as it was at one moment while they ran, which may be out of date
   by the time that they answer. A claim is always checked again under the locks.
 - A damaged square stops every claim and `status`, but only the reports in or next to that square.
+  Files have no checksum, so that a damaged site can be repaired by hand.
 - Times are printed in UTC.
 - Help exits with 0 only if it's all that was typed, and otherwise with 2, since 0 means that a crew
   may drill, or that its report is saved. A pile whose name starts with a dash goes after `--`.
