@@ -20,8 +20,8 @@ pub type Refusal =
   | shortens_wait
 
 // Whether a pile may go from one state to the other by any command at all. Work keeps its start,
-// and its pour ends no earlier, so no series of commands can have fresh concrete taken for old. A
-// hole or a pour also keeps its rig.
+// and its pour ends no earlier, so a wrong date can't make its concrete older than the work. A hole
+// or a pour also keeps its rig.
 pub spec fn keeps_ground_safe(was: State, next: State) -> Bool {
   match was {
     :planned => true
