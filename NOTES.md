@@ -1,9 +1,7 @@
 # Notes
 
 ## Open questions
-- **Does "always" in rule 10 reach a damaged or locked square?** It doesn't here. Like any report, a
-  hole exits with 3 if its square or one next to it is damaged, and with 4 if one stays locked, and
-  has to be sent again. The alternative is to read only its own square, and miss some warnings.
+None.
 
 ## Rules that must always hold
 1. Two claims are never closer than the engineer's spacing, even if they lie in different map
@@ -23,16 +21,27 @@
 8. A report that puts another crew's claim or open hole in a zone warns of it.
 9. No report, with any flags, dates the pour of a claimed or bored pile before its recorded start.
 10. A crew can always record a hole that it drilled on a planned or claimed pile, and no other rig
-    can then free that ground, even by a command that's running at the same moment.
+    can then free that ground, even by a command that's running at the same moment. Like any
+    report, it has to be sent again if it meets a damaged square (exit 3) or a busy lock (exit 4).
 11. A recorded pour warns of exactly the poured piles with which it breaks the table, in whichever
     map square they lie.
+12. A revision never loses, moves or alters a recorded claim, hole or pour, even one that's saved
+    while it runs.
+13. Every command, even one that overlaps a revision, acts wholly on the old design or wholly on the
+    new. Once a revision has answered, nothing more is saved by the old.
+14. A revision that's killed or loses power leaves the old design or the new, whole and usable with
+    no repair, and can be run again. One that's refused, or is a dry run, changes nothing.
+15. No zone gets smaller or ends sooner by a revision, unless `--relax` was given.
+16. A revision warns of every claim and open hole that's in a zone afterward.
+17. An older copy of the program that's started after a revision never answers by the old design.
 
 ## Other rules
 - Distances are between centers. An engineer who means the clear ground between two piles has to add
   the diameter in the table.
 - Exactly the table's distance is far enough, and exactly its age is old enough.
-- The piles and the table are fixed when the site is set up. A revision needs a new site, with the
-  work so far reported to it.
+- A revision matches piles by name, and only planned ones can be moved or removed. Its table applies
+  at once to all recorded work, from the recorded ends, so a hardened pile can get a zone again.
+- Only two claims can be too near for a revision. A hole or a pour that's too near gets a warning.
 - Lengths have up to six decimal places and hours up to two. More are refused, and never rounded.
 - A table's hours have to rise from row to row, and its distances can't.
 - Names are case-sensitive. Two piles can't share a name, but they can share a place. `init` refuses
@@ -58,8 +67,8 @@
 - `status`, and the search for a nearby pile, read without locks, and start again if anyone saves
   meanwhile. So they see the site as it was at one moment while they ran, which may be out of date
   by the time that they answer. A claim is always checked again under the locks.
-- A damaged square stops every claim and `status`, but only the reports in or next to that square.
-  Files have no checksum, so that a damaged site can be repaired by hand.
+- A damaged square stops every claim, revision and `status`, but only the reports in or next to that
+  square. Files have no checksum, so that a damaged site can be repaired by hand.
 - Times are printed in UTC.
 - Help exits with 0 only if it's all that was typed, and otherwise with 2, since 0 means that a crew
   may drill, or that its report is saved. A pile whose name starts with a dash goes after `--`.
