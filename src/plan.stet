@@ -69,3 +69,5 @@ pub fn Plan.pile(self, name: Name) -> Pile {
 
   @piles.first_where(pile => pile.name == name) else fail NoSuchPile { name }
 }
+
+pub fn Plan.names(self) -> Set<Name> { Set.of(@piles.map(pile => pile.name)) }

@@ -62,3 +62,10 @@ pub fn Spacing.row_at(self, age: Duration) -> Row? {
 
   @rows.filter(row => age < row.wait()).max_by(row => (row.distance, row.until_hours))
 }
+
+// A row that another row covers adds nothing, so a table can lose one and be just as strict.
+pub fn Spacing.is_less_strict(self, than: Spacing) -> Bool {
+  than.rows.any(was => {
+    not @rows.any(row => row.until_hours >= was.until_hours and row.distance >= was.distance)
+  })
+}

@@ -30,3 +30,18 @@ test "the zone shrinks as the concrete ages" {
   expect sample().row_at(750m)?.distance == 3
   expect sample().row_at(48h) is none
 }
+
+fn table_of(rows: [(Hours, Distance)]) -> Spacing {
+  Spacing { rows: rows.map(((until_hours, distance)) => Row { until_hours, distance }) }
+}
+
+test "a table is less strict unless each old row is covered by one new row" {
+  was = table_of([(12, 8), (48, 5)])
+  expect not was.is_less_strict(was)
+  expect not table_of([(48, 8)]).is_less_strict(was)
+  expect not table_of([(0, 9), (12, 8), (24, 6), (48, 5), (99, 1)]).is_less_strict(was)
+  expect table_of([(12, 8.5), (47.99, 5)]).is_less_strict(was)
+  expect table_of([(12, 7.999999), (96, 5)]).is_less_strict(was)
+  expect table_of([(11, 20), (1000, 7)]).is_less_strict(was)
+  expect table_of([(12, 8)]).is_less_strict(was)
+}
