@@ -3,6 +3,7 @@ import ./map { Distance }
 import ./piles { Pile, Position }
 import ./plan { Plan }
 import ./survey { Survey }
+import ./zones { Obstacle }
 
 // Recorded work whose pile the new design moves, or else removes.
 pub data Displaced { work: Position, is_moved: Bool }
@@ -38,4 +39,36 @@ fn crowded_claims(positions: [Position], widest: Distance) -> List<(Pile, Pile)>
       .filter(second => first.center.is_closer(second.center, widest) and first.name < second.name)
       .map(second => (first, second))
   })
+}
+
+pub type Change = added | moved | removed
+
+// A claim or an open hole, and the piles whose zones it's in.
+pub data Exposure { work: Position, in_the_way: List<Obstacle> }
+
+// What the engineer is told of a revision that isn't refused.
+pub data Summary {
+  pile_count: Size,
+  changes: List<(Pile, Change)>,  // with its new center, unless it was removed
+  is_table_changed: Bool,
+  exposures: List<Exposure>,
+}
+
+pub fn summary(was: Plan, revised: Survey) -> Summary {
+  Summary {
+    pile_count: revised.plan.piles.size,
+    changes: changes(was, revised.plan),
+    is_table_changed: revised.plan.spacing != was.spacing,
+    exposures: revised.positions()
+      .filter(position => position.state.is_active())
+      .map(work => Exposure { work, in_the_way: revised.obstacles(work.pile) }),
+  }
+}
+
+fn changes(was: Plan, next: Plan) -> List<(Pile, Change)> {
+  (old_piles, old_names, new_names) = (Set.of(was.piles), was.names(), next.names())
+  gone = was.piles.filter(pile => not new_names.has(pile.name))
+  placed = next.piles.filter(pile => not old_piles.has(pile))
+  gone.map(pile => (pile, Change.removed))
+    + placed.map(pile => (pile, if old_names.has(pile.name) { Change.moved } else { Change.added }))
 }

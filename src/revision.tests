@@ -1,16 +1,4 @@
-import ./plan { Design }
-import ./samples { at, bored, claimed, noon, poured, with_survey }
-import ./spacing { Row, Spacing }
-
-// The samples' table, with this in place of its 8 m.
-fn plan_of(positions: [Position], widest: Distance = 8) -> Plan {
-  rows: List<Row> = [
-    Row { until_hours: 12, distance: widest },
-    Row { until_hours: 48, distance: 3 },
-  ]
-
-  Plan(Design { spacing: Spacing { rows }, piles: positions.map(position => position.pile) })
-}
+import ./samples { at, bored, claimed, noon, plan_of, poured, with_survey }
 
 test "only a planned pile can be moved or removed, even with --relax" {
   work = at("A", 0, each(claimed("red"), bored("red"), poured("red", noon - 1000h)))
@@ -40,4 +28,17 @@ test "a narrower table needs --relax" {
     expect objections(seen, plan_of(positions, 7), false).needs_relax
     expect objections(seen, plan_of(positions, 7), true).is_empty()
   })
+}
+
+test "work keeps its state on a plan with another order and other squares" {
+  positions = [
+    at("A", 0, claimed("red")),
+    at("B", 9, poured("blue", noon - 1us)),
+    at("C", -30, bored("green")),
+    at("D", 40),
+  ]
+
+  next = [at("D", 1), positions[2], at("E", 9), positions[1], positions[0]]
+  plan = plan_of(next, each(3, 8, 100))
+  with_survey(positions, seen => { expect seen.carried_to(plan).positions() == next })
 }

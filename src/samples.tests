@@ -1,5 +1,5 @@
 // Small sites for the tests of the rules, with their piles on one line.
-import ./map { Coordinate, Point, Square }
+import ./map { Coordinate, Distance, Point, Square }
 import ./piles { Name, Pile, Position, Pour, State, Work }
 import ./plan { Design, Plan }
 import ./spacing { Row, Spacing }
@@ -15,13 +15,18 @@ pub fn at(name: Name, x: Coordinate, state: State = :planned) -> Position {
   Position { pile: Pile { name, center: Point { x, y: 0 } }, state }
 }
 
-// Looks at these piles at noon. Concrete needs 8 m for 12 hours, and 3 m until it's 48 hours old.
-pub fn with_survey(positions: [Position], look: fn(Survey)) {
+// Concrete needs the widest distance for 12 hours, and 3 m until it's 48 hours old.
+pub fn plan_of(positions: [Position], widest: Distance = 8) -> Plan {
   spacing = Spacing {
-    rows: [Row { until_hours: 12, distance: 8 }, Row { until_hours: 48, distance: 3 }],
+    rows: [Row { until_hours: 12, distance: widest }, Row { until_hours: 48, distance: 3 }],
   }
 
-  plan = Plan(Design { spacing, piles: positions.map(position => position.pile) })
+  Plan(Design { spacing, piles: positions.map(position => position.pile) })
+}
+
+// Looks at these piles at noon.
+pub fn with_survey(positions: [Position], look: fn(Survey)) {
+  plan = plan_of(positions)
   var squares = Map<Square, List<Position>>()
   for position in positions {
     squares.get_or_insert(position.pile.center.square(plan.side), []).push(position)

@@ -4,7 +4,7 @@ part proofs/survey
 
 import ./choice { Prospect }
 import ./map { Meters, Point, Square, are_closer, squared_distance }
-import ./piles { Name, Pile, Position }
+import ./piles { Name, Pile, Position, State }
 import ./plan { Plan }
 import ./zones { Ground, Obstacle, forbids }
 
@@ -54,6 +54,17 @@ pub fn Survey.positions(self) -> List<Position> {
   }
 
   @plan.piles.map(pile => by_name.get(pile.name) else panic("every square was read"))
+}
+
+// The same moment on another plan. A pile that's in both keeps its state, and any other is planned.
+pub fn Survey.carried_to(self, plan: Plan) -> Survey {
+  var states = Map<Pile, State>(), squares = Map<Square, List<Position>>()
+  for position in @positions() { states[position.pile] = position.state }
+  for square, piles in plan.squares {
+    squares[square] = piles.map(pile => Position { pile, state: states.get(pile) else :planned })
+  }
+
+  Survey(plan, squares, @now)
 }
 
 // Whether another pile is near enough to block this one, or to be blocked by it. Two piles at the

@@ -1,9 +1,10 @@
-// The words that a crew reads.
+// The words that a crew or the engineer reads.
 import time
 import unicode
 import ./claims { Reply }
-import ./map { Meters }
+import ./map { Meters, Point }
 import ./piles { Name, Pile, Position, State }
+import ./revision { Objections, Summary }
 import ./site { Receipt, Refused }
 import ./survey { Survey }
 import ./zones { Obstacle }
@@ -12,6 +13,8 @@ import ./zones { Obstacle }
 pub fn time_text(moment: Moment) -> Text { time.Timestamp.of(moment.round_up(1s)).text() }
 
 pub fn meters_text(length: Meters) -> Text { "{length.text().without_trailing_zeros()} m" }
+
+fn place_text(point: Point) -> Text { "x {meters_text(point.x)}, y {meters_text(point.y)}" }
 
 pub fn state_text(state: State) -> Text {
   match state {
@@ -86,8 +89,7 @@ pub spec fn announces(text: [u8], pile: Pile, rig: Name) -> Bool {
 fn claim_line(pile: Pile, rig: Name) -> Text {
   claim announces(result, pile, rig)
 
-  place = "x {meters_text(pile.center.x)}, y {meters_text(pile.center.y)}"
-  "claimed {pile.name} for {rig} at {place}\n"
+  "claimed {pile.name} for {rig} at {place_text(pile.center)}\n"
 }
 
 pub fn reply_text(reply: Reply, rig: Name) -> Text {
@@ -116,6 +118,10 @@ pub fn reply_text(reply: Reply, rig: Name) -> Text {
   }
 }
 
+fn crew_warning(work: Position, too_near: Name) -> Text {
+  "warning: {position_text(work)}, and is too near {too_near}. Tell that crew\n"
+}
+
 pub fn receipt_text(receipt: Receipt) -> Text {
   name = receipt.position.pile.name
   var text = "recorded: {position_text(receipt.position)}\n"
@@ -133,9 +139,7 @@ pub fn receipt_text(receipt: Receipt) -> Text {
     text.add("warning: {name} isn't clear\n{obstacle_lines(receipt.in_the_way)}")
   }
 
-  for other in receipt.endangered {
-    text.add("warning: {position_text(other)}, and is too near {name}. Tell that crew\n")
-  }
+  for other in receipt.endangered { text.add(crew_warning(other, name)) }
 
   for other in receipt.clashing_pours.sorted_by(pour => pour.pile.name[..]) {
     harm = "was too near {name} while one was fresh"
@@ -158,4 +162,43 @@ pub fn refusal_text(refused: Refused) -> Text {
   }
 
   "not recorded: {position_text(refused.position)}. {reason}\n"
+}
+
+pub fn objections_text(objections: Objections) -> Text {
+  var reasons = List<Text>()
+  for displaced in objections.displaced.sorted_by(each => each.work.pile.name[..]) {
+    change = if displaced.is_moved { "moved" } else { "removed" }
+    reasons.push("{position_text(displaced.work)}, so it can't be {change}")
+  }
+
+  for (a, b) in objections.crowded.sorted_by(pair => (pair.0.name[..], pair.1.name[..])) {
+    reasons.push("{a.name} and {b.name} are both claimed, and would be too near each other")
+  }
+
+  if objections.needs_relax {
+    reasons.push("the new table is less strict. Add --relax if that is meant")
+  }
+
+  reasons.map(reason => "not revised: {reason}\n").join("")
+}
+
+pub fn summary_text(summary: Summary, is_dry_run: Bool) -> Text {
+  verb = if is_dry_run { "would be revised" } else { "revised" }
+  var text = "{verb}: {summary.pile_count.with_noun("pile", "piles")}\n"
+  for (pile, change) in summary.changes.sorted_by(each => each.0.name[..]) {
+    text.add(match change {
+      :added => "  added {pile.name} at {place_text(pile.center)}\n"
+      :moved => "  moved {pile.name} to {place_text(pile.center)}\n"
+      :removed => "  removed {pile.name}\n"
+    })
+  }
+
+  if summary.is_table_changed { text.add("  the table changed\n") }
+  for exposure in summary.exposures.sorted_by(each => each.work.pile.name[..]) {
+    for found in exposure.in_the_way.sorted_by(each => each.source.pile.name[..]) {
+      text.add(crew_warning(exposure.work, found.source.pile.name))
+    }
+  }
+
+  text
 }
