@@ -19,6 +19,7 @@ import ./wording
 claim never uses files except [
   files.read,
   site.create,
+  site.lock_whole_site,
   site.Site.lock,
   site.Site.sync_names,
   site.Area.save,
@@ -177,7 +178,7 @@ fn run(options: Options) -> Answer {
     }
     :untouched(pile, Untouched { rig }) =>
       record(options.open_site(), pile, Report { rig, finding: :untouched })
-    :status => status(options.open_site())
+    :status => status(Site.read(options.site.path(), options.wait, none))
   }
 }
 

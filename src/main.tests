@@ -1,4 +1,5 @@
 // These tests run the real main on a simulated machine.
+import io
 import sim
 import tasks
 import server/scenarios {
@@ -189,6 +190,35 @@ test "nothing is claimed while a square's lock file is missing" with scenarios {
     remove_file("site/locks/1_1")
     expect run_command("site claim B --rig red")
       == complains(3, "site/locks/1_1: no such file or folder")
+  })
+}
+
+// Runs the scene while another program holds one of the site's locks.
+fn while_locked(name: Str, scene: fn()) {
+  main_host().run_function(() => {
+    _lock = io.lock("site/locks/{name}")
+    scene()
+  })
+}
+
+test "a crew waits while the design is locked, and the status doesn't" with scenarios {
+  lock = each("design", "queue")
+  with_site(() => while_locked(lock, () => {
+    for command in ["claim B --rig red", "bored B --rig red --unclaimed"] {
+      expect run_command("site {command}")
+        == complains(4, "another command is holding site/locks/{lock}, so try again")
+    }
+
+    run_all(["status"])
+  }))
+}
+
+test "a command for a folder that isn't a site says so, and makes nothing there" with scenarios {
+  with_sheets(() => {
+    write_file("site/locks/other", "")
+    expect run_command("site claim B --rig red")
+      == complains(3, "site/plan.json: no such file or folder")
+    expect read_file("site/locks/queue") is none
   })
 }
 

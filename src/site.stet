@@ -4,6 +4,8 @@
 //     squares/C_R.json     the state of each pile in one map square
 //     locks/C_R            an empty file, whose flock is that square's lock
 //     locks/rig-HASH       the same for one rig's commands
+//     locks/design         shared by the crews' commands, and held alone by a revision
+//     locks/queue          held while waiting for that one
 //
 // A lock lasts only as long as a command, and the kernel drops it if the command dies. A claim is
 // a record in a square's file, so it outlasts any crash.
@@ -24,7 +26,12 @@ import ./zones { Ground, Obstacle, break_a_row, forbids }
 pub data Damaged { file: Text, reason: Text }
 pub data Busy { lock: Text }
 
-pub type Site { folder: Path, patience: Duration, pub readonly plan: Plan }
+pub type Site {
+  folder: Path,
+  patience: Duration,
+  design_lock: io.File?,  // While this is held, no other command can revise the plan.
+  pub readonly plan: Plan,
+}
 
 data SquareFile { positions: List<Position> }
 SquareFile is Json { is_saved = true }
@@ -51,6 +58,10 @@ pub fn create(folder: Path, plan: Plan) {
 
   file_trees.save_tree_with(folder, options, tree => {
     tree.add_file("plan.json", add => add(file_text(plan.design())))
+    for name in ["design", "queue"] {
+      tree.add_file("locks/{name}", _ => {})
+    }
+
     for square, piles in plan.squares {
       positions = piles.map(pile => Position { pile, state: :planned })
       name = file_name(square)
@@ -62,8 +73,41 @@ pub fn create(folder: Path, plan: Plan) {
 
 fn plan_path(folder: Path) -> Path { "{folder}/plan.json" }
 
-// `patience` is how long to wait for each lock.
+fn lock_path(folder: Path, name: Str) -> Path { "{folder}/locks/{name}" }
+
+fn take_lock(file: io.File, patience: Duration, is_shared: Bool) {
+  file.lock(patience, shared: is_shared) catch io.Error { reason: :busy, .. } {
+    fail Busy { lock: file.name }
+  }
+}
+
+// A site from an older version doesn't have these two locks yet. Crews only open them to read, so
+// it doesn't matter which account made them.
+fn lock_whole_site(folder: Path, name: Str, patience: Duration, is_shared: Bool) -> io.File {
+  path = lock_path(folder, name)
+  if not io.exists(path) {
+    _ = io.open(plan_path(folder))  // Nothing is made in a folder that isn't a site.
+    _ = io.open_to_write(path, durable: false)
+  }
+
+  file = if is_shared { io.open(path) } else { io.open_to_write(path, create: false) }
+  take_lock(file, patience, is_shared)
+  file
+}
+
+// Take this before any other lock. Crews whose commands kept overlapping could keep a revision out
+// for good, so once one is waiting, they queue behind it.
+fn lock_design(folder: Path, patience: Duration, is_shared: Bool) -> io.File {
+  _queue = lock_whole_site(folder, "queue", patience, is_shared)
+  lock_whole_site(folder, "design", patience, is_shared)
+}
+
+// For a crew's command. `patience` is how long to wait for each lock.
 pub fn Site.open(folder: Path, patience: Duration) -> Site {
+  Site.read(folder, patience, lock_design(folder, patience, is_shared: true))
+}
+
+pub fn Site.read(folder: Path, patience: Duration, take design_lock: io.File?) -> Site {
   // The piles and the table are the ones in the plan's file.
   claim if succeeds {
     any io.read(from, _) returned contents {
@@ -84,7 +128,7 @@ pub fn Site.open(folder: Path, patience: Duration) -> Site {
     fail Damaged { file: path.display(), reason: "it lists {e.name} twice" }
   }
 
-  Site { folder, patience, plan }
+  Site { folder, patience, design_lock, plan }
 }
 
 fn Site.squares_folder(self) -> Path { "{@folder}/squares" }
@@ -142,18 +186,16 @@ pub fn Site.survey(self) -> Survey {
   }
 }
 
-fn Site.lock_path(self, name: Str) -> Path { "{@folder}/locks/{name}" }
-
 // Files are locked, and not folders, since a folder's lock doesn't reach other machines on NFS.
 fn Site.lock(self, name: Str, create: Bool) -> io.File {
   claim never uses files except [io.open_to_write, io.File.lock]
-  claim if succeeds { result.name == @lock_path(name).display() }
+  claim if succeeds { result.name == lock_path(@folder, name).display() }
   claim if succeeds {
     any io.File.lock(file, _, is_shared) returned _ { file.name == result.name and not is_shared }
   }
 
-  file = io.open_to_write(@lock_path(name), create: create, durable: false)
-  file.lock(@patience) catch io.Error { reason: :busy, .. } { fail Busy { lock: file.name } }
+  file = io.open_to_write(lock_path(@folder, name), create: create, durable: false)
+  take_lock(file, @patience, is_shared: false)
   file
 }
 
@@ -165,7 +207,10 @@ pub fn Site.lock_rig(self, rig: Name) -> io.File {
 // A lock file that has gone isn't made again, because someone may still hold the old one.
 fn Site.lock_square(self, square: Square) -> io.File {
   claim if succeeds { io.File.lock(shared: false) returned _ }
-  claim if succeeds { result.name == @lock_path(file_name(square)).display() }
+  claim if succeeds {
+    result.name == lock_path(@folder, file_name(square)).display()
+  }
+
   claim before io.open_to_write(_, create, _) { not create }
 
   @lock(file_name(square), create: false)
