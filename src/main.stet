@@ -6,9 +6,10 @@ import error
 import io
 import system
 import ./claims { Wish }
-import ./piles { Name }
+import ./piles { Name, Pile }
 import ./plan { NoSuchPile, Plan, RepeatedName }
 import ./reports { Report }
+import ./revision { Objections, Proposal }
 import ./sheets { BadSheet }
 import ./site { Busy, Damaged, Refused, Site, is_recorded, is_saved_and_clear }
 import ./survey { Reach }
@@ -23,6 +24,8 @@ claim never uses files except [
   site.Site.lock,
   site.Site.sync_names,
   site.Area.save,
+  site.Site.save_design,
+  site.remove_squares_before,
 ]
 
 // A claim is only ever freed by the command `untouched`, for that pile and from the rig that has
@@ -48,6 +51,7 @@ type Patience = Duration where it >= 0s, "can't be negative"
 
 type Command =
   | init(Init)                        // make the site's folder from the engineer's two CSV files
+  | revise(Revise)                    // replace the piles, the table or both, and keep all the work
   | claim(pile: Name?, Claim)         // ask for this pile, or with --near for the best one nearby
   | bored(pile: Name, Bored)          // report that the hole has been started
   | poured(pile: Name, Poured)        // report that the pour has ended
@@ -57,6 +61,13 @@ type Command =
 data Init {
   piles: cli.File,    // has the columns name, x and y, in meters
   spacing: cli.File,  // has the columns until_hours and distance_m
+}
+
+data Revise {
+  piles: cli.File?,    // the whole new list, as for init
+  spacing: cli.File?,  // the whole new table, as for init
+  relax: Bool,         // the new table is meant to be less strict
+  dry_run: Bool,       // give the answer, but change nothing
 }
 
 data Claim {
@@ -82,6 +93,7 @@ data Untouched {
 
 Options is cli.Cli { site as "SITE", command as "COMMAND" }
 Init is cli.Cli
+Revise is cli.Cli
 
 Claim is cli.Cli {
   rig as "--rig NAME", near as "--near PILE", within as "--within METERS"
@@ -107,16 +119,43 @@ fn read_sheet<T: Owned>(path: Path, parse: fn(Str) -> T fails BadSheet) -> T {
   parse(text) catch e { fail BadInput { message: "{path.display()}: {e.reason}" } }
 }
 
+fn check_names(file: cli.File, piles: [Pile]) {
+  plan.check_names(piles) catch RepeatedName(repeated) {
+    fail BadInput { message: "{file.text()}: it lists {repeated.name} twice" }
+  }
+}
+
 fn init(folder: Path, options: Init) -> Answer {
   piles = read_sheet(options.piles.path(), sheets.read_piles)
   spacing = read_sheet(options.spacing.path(), sheets.read_spacing)
-  new_plan = Plan(plan.Design { spacing, piles }) catch RepeatedName(repeated) {
-    fail BadInput { message: "{options.piles.text()}: it lists {repeated.name} twice" }
-  }
-
+  check_names(options.piles, piles)
+  new_plan = Plan(plan.Design { spacing, piles }) catch _ { panic("the names were checked") }
   site.create(folder, new_plan)
   squares = new_plan.squares.size.with_noun("map square", "map squares")
   Answer { outcome: :done, text: "set up {piles.size.with_noun("pile", "piles")} in {squares}\n" }
+}
+
+fn revise(folder: Path, patience: Duration, options: Revise) -> Answer {
+  if options.piles is none and options.spacing is none {
+    fail BadInput { message: "revise takes --piles, --spacing or both" }
+  }
+
+  var proposal = Proposal { may_relax: options.relax, is_dry_run: options.dry_run }
+  if options.piles is some(file) {
+    piles = read_sheet(file.path(), sheets.read_piles)
+    check_names(file, piles)
+    proposal.piles = piles
+  }
+
+  if options.spacing is some(file) {
+    proposal.spacing = read_sheet(file.path(), sheets.read_spacing)
+  }
+
+  summary = site.revise(folder, patience, proposal) catch Objections(objections) {
+    return Answer { outcome: :refused, text: wording.objections_text(objections) }
+  }
+
+  Answer { outcome: :done, text: wording.summary_text(summary, options.dry_run) }
 }
 
 // A rig's own fresh pour closes off the widest distance around it, so the default reaches well
@@ -169,6 +208,7 @@ fn Options.open_site(self) -> Site { Site.open(@site.path(), @wait) }
 fn run(options: Options) -> Answer {
   match options.command {
     :init(sheets) => init(options.site.path(), sheets)
+    :revise(request) => revise(options.site.path(), options.wait, request)
     :claim(pile, request) => claim_pile(options.open_site(), pile, request)
     :bored(pile, Bored { rig, unclaimed }) =>
       record(options.open_site(), pile, Report { rig, finding: :bored, is_unclaimed: unclaimed })
@@ -206,7 +246,7 @@ fn main() -> u8 {
         :poured(pile, news) =>
           is_recorded(pile, Report { rig: news.rig, finding: :poured(news.ended) })
         :untouched(pile, news) => is_recorded(pile, Report { rig: news.rig, finding: :untouched })
-        :init(_) | :claim(_, _) | :status => true
+        :init(_) | :revise(_) | :claim(_, _) | :status => true
       }
     }
   }

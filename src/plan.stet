@@ -1,12 +1,10 @@
-// What never changes on a site: its piles, its spacing table and its map squares.
-import json { Json }
+// What only the engineer changes on a site: its piles, its spacing table and its map squares.
 import ./map { Distance, Point, Square }
 import ./piles { Name, Pile }
 import ./spacing { Spacing }
 
 // What the engineer supplies.
 pub data Design { spacing: Spacing, piles: List<Pile> }
-pub Design is Json { is_saved = true }
 
 pub data RepeatedName { name: Name }
 pub data NoSuchPile { name: Name }
@@ -36,13 +34,26 @@ pub type Plan {
     listed == @piles.filter(pile => pile.center.square(@side) == square)
   }
 
+pub fn check_names(piles: [Pile]) {
+  claim if succeeds {
+    every later in 0..piles.size, earlier in 0..later { piles[earlier].name != piles[later].name }
+  }
+
+  var names = Set<Name>()
+  for pile in piles {
+    if names.has(pile.name) { fail RepeatedName { name: pile.name } }
+    names.add(pile.name)
+  }
+}
+
 pub fn Plan.new(design: Design) -> Plan {
   claim if succeeds {
     result.piles == design.piles and result.spacing == design.spacing
   }
 
+  check_names(design.piles)
   side = design.spacing.widest()
-  var names = Set<Name>(), squares = Map<Square, List<Pile>>()
+  var squares = Map<Square, List<Pile>>()
   for done, pile in design.piles {
     // Without this, the proof takes a long search.
     invariant every square: Square {
@@ -50,8 +61,6 @@ pub fn Plan.new(design: Design) -> Plan {
         == design.piles[..done].filter(other => other.center.square(side) == square)
     }
 
-    if names.has(pile.name) { fail RepeatedName { name: pile.name } }
-    names.add(pile.name)
     squares.get_or_insert(pile.center.square(side), []).push(pile)
   }
 

@@ -1,9 +1,23 @@
 // The rules for putting a new design in the place of a site's own.
 import ./map { Distance }
 import ./piles { Pile, Position }
-import ./plan { Plan }
+import ./plan { Design, Plan }
+import ./spacing { Spacing }
 import ./survey { Survey }
 import ./zones { Obstacle }
+
+// What the engineer asks for.
+pub data Proposal {
+  piles: List<Pile>? = none,
+  spacing: Spacing? = none,
+  may_relax: Bool,
+  is_dry_run: Bool,
+}
+
+// What isn't given stays as it is.
+pub fn Proposal.design(self, current: Plan) -> Design {
+  Design { spacing: @spacing else current.spacing, piles: @piles else current.piles }
+}
 
 // Recorded work whose pile the new design moves, or else removes.
 pub data Displaced { work: Position, is_moved: Bool }

@@ -1,7 +1,8 @@
 // The folder that the crews share.
 //
-//     plan.json            the piles and the spacing table, which never change
+//     plan.json            the piles, the spacing table, and how often they've been revised
 //     squares/C_R.json     the state of each pile in one map square
+//     squares-N/C_R.json   the same, in its place, after N revisions
 //     locks/C_R            an empty file, whose flock is that square's lock
 //     locks/rig-HASH       the same for one rig's commands
 //     locks/design         shared by the crews' commands, and held alone by a revision
@@ -9,6 +10,8 @@
 //
 // A lock lasts only as long as a command, and the kernel drops it if the command dies. A claim is
 // a record in a square's file, so it outlasts any crash.
+part revising
+
 import codec
 import file_trees
 import io
@@ -30,8 +33,13 @@ pub type Site {
   folder: Path,
   patience: Duration,
   design_lock: io.File?,  // While this is held, no other command can revise the plan.
+  revision: Size,
   pub readonly plan: Plan,
 }
+
+// Older versions of this program don't know `revision`, so they refuse a plan that has one.
+data PlanFile { revision: Size? = none, spacing: Spacing, piles: List<Pile> }
+PlanFile is Json { is_saved = true }
 
 data SquareFile { positions: List<Position> }
 SquareFile is Json { is_saved = true }
@@ -57,7 +65,8 @@ pub fn create(folder: Path, plan: Plan) {
   }
 
   file_trees.save_tree_with(folder, options, tree => {
-    tree.add_file("plan.json", add => add(file_text(plan.design())))
+    plan_file = PlanFile { spacing: plan.spacing, piles: plan.piles }
+    tree.add_file("plan.json", add => add(file_text(plan_file)))
     for name in ["design", "queue"] {
       tree.add_file("locks/{name}", _ => {})
     }
@@ -111,7 +120,8 @@ pub fn Site.read(folder: Path, patience: Duration, take design_lock: io.File?) -
   // The piles and the table are the ones in the plan's file.
   claim if succeeds {
     any io.read(from, _) returned contents {
-      from == plan_path(folder) and json.means_as_saved(json.unmarked(contents), Design {
+      from == plan_path(folder) and json.means_as_saved(json.unmarked(contents), PlanFile {
+        revision: result.revision,
         spacing: result.plan.spacing,
         piles: result.plan.piles,
       })
@@ -120,18 +130,22 @@ pub fn Site.read(folder: Path, patience: Duration, take design_lock: io.File?) -
 
   path = plan_path(folder)
   saved = io.read(path)
-  design = json.decode_saved<Design>(saved) catch e {
+  file = json.decode_saved<PlanFile>(saved) catch e {
     fail Damaged { file: path.display(), reason: "{e}" }
   }
 
-  plan = Plan(design) catch e {
+  plan = Plan(Design { spacing: file.spacing, piles: file.piles }) catch e {
     fail Damaged { file: path.display(), reason: "it lists {e.name} twice" }
   }
 
-  Site { folder, patience, design_lock, plan }
+  Site { folder, patience, design_lock, revision: file.revision else 0, plan }
 }
 
-fn Site.squares_folder(self) -> Path { "{@folder}/squares" }
+fn squares_folder(folder: Path, revision: Size) -> Path {
+  if revision == 0 { "{folder}/squares" } else { "{folder}/squares-{revision}" }
+}
+
+fn Site.squares_folder(self) -> Path { squares_folder(@folder, @revision) }
 
 fn Site.square_path(self, square: Square) -> Path { "{@squares_folder()}/{file_name(square)}.json" }
 
@@ -223,6 +237,7 @@ fn Site.sync_names(self) {
 
   // The crew may have named the site by a link, or as `.`, so this needs its real path.
   io.sync_parent(system.any_path(io.real_path(@folder)))
+  io.sync(@folder)
   io.sync(@squares_folder())
 }
 
