@@ -199,8 +199,16 @@ fn record(site: Site, name: Name, report: Report) -> Answer {
   Answer { outcome: :done, text: wording.receipt_text(receipt) }
 }
 
-fn status(site: Site) -> Answer {
-  Answer { outcome: :done, text: wording.status_table(site.survey()) }
+// This takes no lock, so a revision may take the squares away while they're being read.
+fn status(folder: Path) -> Answer {
+  loop {
+    site = Site.read(folder, 0s, none)
+    seen = site.survey() catch e {
+      if site.is_outdated() { continue } else { fail e }
+    }
+
+    return Answer { outcome: :done, text: wording.status_table(seen) }
+  }
 }
 
 fn Options.open_site(self) -> Site { Site.open(@site.path(), @wait) }
@@ -218,7 +226,7 @@ fn run(options: Options) -> Answer {
     }
     :untouched(pile, Untouched { rig }) =>
       record(options.open_site(), pile, Report { rig, finding: :untouched })
-    :status => status(Site.read(options.site.path(), options.wait, none))
+    :status => status(options.site.path())
   }
 }
 

@@ -1206,3 +1206,153 @@ test "a new order alone is saved, and a new table sets the default reach" with s
     expect run_command("site claim --rig red --near C").stdout.starts_with("claimed E ")
   })
 }
+
+// This moves A, removes D, adds F in a new square, and makes the squares 10 m wide.
+const revise_command = "site revise --piles new-piles.csv --spacing new-spacing.csv"
+
+fn with_revision_ahead(scene: fn()) {
+  with_claim_on_b(() => {
+    write_file("new-piles.csv", "name,x,y\nF,-30,0\nA,-2,7\nB,7,7\nC,9,7\nE,40,7\n")
+    write_file("new-spacing.csv", "until_hours,distance_m\n24,10\n48,3\n")
+    scene()
+  })
+}
+
+fn site_files() -> Map<Text, List<u8>> { main_host().edit_disk(disk => copy disk.files) }
+
+test "a dry run, a refusal and a repeat change no file" with scenarios {
+  with_revision_ahead(() => {
+    write_file("spacing.csv", "until_hours,distance_m\n1,1\n")
+    before = site_files()
+    expect run_command("{revise_command} --dry-run").exit_code == 0
+    expect run_command("site revise --spacing spacing.csv").exit_code == 1
+    expect site_files() == before
+
+    expect run_command(revise_command).exit_code == 0
+    revised = site_files()
+    expect run_command(revise_command) == says("revised: 5 piles")
+    expect site_files() == revised
+    expect not revised.any((path, _) => path.contains("site/squares/"))
+  })
+}
+
+test "any damaged square or busy lock stops a revision, and nothing changes" with scenarios {
+  command = "{revise_command} {each("", "--dry-run")}"
+  with_revision_ahead(() => {
+    before = site_files()
+    for lock in ["queue", "design", "5_0"] {
+      while_locked(lock, () => {
+        expect run_command(command)
+          == complains(4, "another command is holding site/locks/{lock}, so try again")
+      })
+    }
+
+    expect site_files() == before
+
+    // This square has only D, which the revision removes.
+    file = "site/squares/1_1.json"
+    write_file(file, `{"positions": []}`)
+    damaged = site_files()
+    expect run_command(command)
+      == complains(3, "{file} is damaged: its piles aren't the ones in the plan")
+    expect site_files() == damaged
+  })
+}
+
+test "a revised site's missing square is damage" with scenarios {
+  command = each("site status", "site claim E --rig blue", revise_command)
+  with_revision_ahead(() => {
+    expect run_command(revise_command).exit_code == 0
+    remove_file("site/squares-1/0_0.json")
+    expect run_command(command) == complains(3, "site/squares-1/0_0.json: no such file or folder")
+  })
+}
+
+test "whatever fails, a revision is made whole or not at all" with scenarios {
+  is_first = each(true, false)
+  with_revision_ahead(() => {
+    write_file("spacing.csv", "until_hours,distance_m\n12,9\n48,3\n")
+    if not is_first { run_all(["revise --spacing spacing.csv"]) }
+    check_all_or_nothing(revise_command, reads: ["site status"])
+  })
+}
+
+test "a revision and any other command act as if one came after the other" with scenarios {
+  other = each(
+    "site status",
+    "site claim E --rig blue",
+    "site claim F --rig blue",
+    "site claim --near C --within 50 --rig blue",
+    "site bored D --rig blue --unclaimed",
+    "site poured A --rig blue --unclaimed --ended 2027-01-15T13:00:00Z",
+    ReportOnB.untouched.command,
+    ReportOnB.taken_over.command,
+    "site revise --piles piles.csv",
+    "site revise --spacing new-spacing.csv",
+  )
+
+  (first, second) = if each(false, true) {
+    (revise_command, other)
+  } else {
+    (other, revise_command)
+  }
+
+  with_revision_ahead(() => check_together(first, second))
+}
+
+test "a revision that's waiting goes before the crews that come after it" with scenarios {
+  with_revision_ahead(() => {
+    main_host().run_function(() => {
+      crew = io.lock("site/locks/design", shared: true)
+      revision = main_host().start_command(revise_command)
+      wait(1s)
+      later = main_host().start_command("site claim F --rig blue")
+      wait(1s)
+      _ = take crew
+      expect revision.wait_for_exit(10s) == 0 and later.wait_for_exit(10s) == 0
+    })
+  })
+}
+
+test "work that's saved after a killed revision outlasts a power cut and a second try"
+    with scenarios {
+  limit = 200
+  operation = each(1..=limit)
+  with_revision_ahead(() => {
+    (_, killed) = sim.pause_at_file_operation(
+      operation,
+      1h,
+      () => run_command(revise_command),
+      caller => sim.kill(caller),
+    )
+
+    if operation == limit { expect killed is none }  // So no operation was left out.
+    run_all(["claim E --rig blue"])
+    recorded = run_command("site status")
+    cut_power(0)
+    expect run_command("site status") == recorded
+
+    expect run_command(revise_command).exit_code == 0
+    run_all(["claim F --rig green"])
+    cut_power(0)
+    expect status_lines("claimed by").map(line => copy line[..1]) == ["F", "B", "E"]
+  })
+}
+
+test "crews race a revision through crashes and power cuts, and lose nothing" with scenarios {
+  commands: List<Text> = [
+    revise_command,
+    "site bored D --rig blue --unclaimed",
+    "site claim E --rig green",
+  ]
+
+  with_revision_ahead(() => {
+    replies = simulate(() => tasks.map_index(3, i => run_command(commands[i])))
+    power_loss()
+    is_done = replies.map(reply => reply.exit_code == 0)
+    expect status_lines("claimed by red").size == 1
+    if is_done[0] { expect status_lines("")[0].starts_with("F ") }
+    if is_done[1] { expect status_lines("bored by blue").size == 1 }
+    if is_done[2] { expect status_lines("claimed by green").size == 1 }
+  })
+}

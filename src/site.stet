@@ -147,6 +147,8 @@ fn squares_folder(folder: Path, revision: Size) -> Path {
 
 fn Site.squares_folder(self) -> Path { squares_folder(@folder, @revision) }
 
+pub fn Site.is_outdated(self) -> Bool { Site.read(@folder, @patience, none).revision != @revision }
+
 fn Site.square_path(self, square: Square) -> Path { "{@squares_folder()}/{file_name(square)}.json" }
 
 fn Site.read_square(self, square: Square, piles: [Pile]) -> List<Position> {
