@@ -24,6 +24,7 @@ claim never uses files except [
   site.Site.lock,
   site.Site.sync_names,
   site.Area.save,
+  site.Site.rename_squares,
   site.Site.save_design,
   site.remove_squares_before,
 ]
@@ -199,12 +200,15 @@ fn record(site: Site, name: Name, report: Report) -> Answer {
   Answer { outcome: :done, text: wording.receipt_text(receipt) }
 }
 
-// This takes no lock, so a revision may take the squares away while they're being read.
+// This takes no lock, so a revision may take the squares away while they're being read. If it's
+// then refused and puts them back, only the folder's own time shows that.
 fn status(folder: Path) -> Answer {
   loop {
+    stat = io.stat(folder)
     site = Site.read(folder, 0s, none)
     seen = site.survey() catch e {
-      if site.is_outdated() { continue } else { fail e }
+      if site.is_outdated() or io.stat(folder) != stat { continue }
+      fail e
     }
 
     return Answer { outcome: :done, text: wording.status_table(seen) }

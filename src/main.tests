@@ -1,5 +1,6 @@
 // These tests run the real main on a simulated machine.
 import io
+import json { Json }
 import sim
 import tasks
 import server/scenarios {
@@ -8,6 +9,7 @@ import server/scenarios {
 }
 import ./model { Expected, Model, News, Spot, hour_text }
 import ./samples { noon }
+import ./spacing { Spacing }
 
 // The squares are 8 m wide. A and B are in one, C is over its east edge, D is over its corner, and
 // E is too far away to matter.
@@ -1232,7 +1234,7 @@ test "a dry run, a refusal and a repeat change no file" with scenarios {
     revised = site_files()
     expect run_command(revise_command) == says("revised: 5 piles")
     expect site_files() == revised
-    expect not revised.any((path, _) => path.contains("site/squares/"))
+    expect revised.all((path, _) => not path.contains("/squares") or path.contains("-rev1/"))
   })
 }
 
@@ -1263,8 +1265,9 @@ test "a revised site's missing square is damage" with scenarios {
   command = each("site status", "site claim E --rig blue", revise_command)
   with_revision_ahead(() => {
     expect run_command(revise_command).exit_code == 0
-    remove_file("site/squares-1/0_0.json")
-    expect run_command(command) == complains(3, "site/squares-1/0_0.json: no such file or folder")
+    remove_file("site/squares-rev1/0_0.json")
+    expect run_command(command)
+      == complains(3, "site/squares-rev1/0_0.json: no such file or folder")
   })
 }
 
@@ -1316,7 +1319,7 @@ test "a revision that's waiting goes before the crews that come after it" with s
 
 test "work that's saved after a killed revision outlasts a power cut and a second try"
     with scenarios {
-  limit = 200
+  limit = 260
   operation = each(1..=limit)
   with_revision_ahead(() => {
     (_, killed) = sim.pause_at_file_operation(
@@ -1356,3 +1359,60 @@ test "crews race a revision through crashes and power cuts, and lose nothing" wi
     if is_done[2] { expect status_lines("claimed by green").size == 1 }
   })
 }
+
+// Saves a hole on the only pile of a square, as a copy of the program from before `revise` would
+// once it had read the plan. Returns whether it could.
+fn bore_with_older_copy(square: Str) -> Bool {
+  main_host().run_function(() => {
+    {
+      _lock = io.lock("site/locks/{square}")
+      file: Path = "site/squares/{square}.json"
+      saved = io.read_text(file)
+      _ = tasks.sleep(2s)
+      io.save(
+        file,
+        saved.replace(`"planned"`, `"bored", "rig": "old", "since": "2027-01-15T12:00:00Z"`),
+      )
+      true
+    } catch _ {
+      false
+    }
+  })
+}
+
+test "a hole that an older copy saves during the first revision is never lost" with scenarios {
+  limit = 260
+  operation = each(1..=limit)
+  (square, pile) = each(("1_1", "D"), ("5_0", "E"))
+  with_revision_ahead(() => {
+    // The older copy is still at work when the revision goes on.
+    (reply, is_saved) = sim.pause_at_file_operation(
+      operation,
+      each(1s, 1h),
+      () => run_command(revise_command),
+      _ => bore_with_older_copy(square),
+    )
+
+    if operation == limit { expect is_saved is none }  // So no operation was left out.
+    holes = status_lines("bored by old").size
+    if is_saved == true { expect holes == 1 }
+    if holes == 1 and pile == "D" {
+      expect reply == refuses(["not revised: D is bored by old, so it can't be removed"])
+      expect bore_with_older_copy("5_0")
+    } else {
+      expect reply.exit_code == 0
+      expect not bore_with_older_copy("1_0")
+    }
+  })
+}
+
+test "an older copy can read the plan until it's revised, and not afterward" with scenarios {
+  with_revision_ahead(() => {
+    expect json.decode_saved<OlderPlan>(read_file("site/plan.json") else "").piles.size == 5
+    expect run_command(revise_command).exit_code == 0
+    expect json.decode_saved<OlderPlan>(read_file("site/plan.json") else "") fails json.Error { .. }
+  })
+}
+
+data OlderPlan { spacing: Spacing, piles: List<Pile> }
+OlderPlan is Json

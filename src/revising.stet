@@ -9,33 +9,49 @@ import ./revision { Proposal, Summary }
 
 // Fails with the Objections if it's refused.
 pub fn revise(folder: Path, patience: Duration, proposal: Proposal) -> Summary {
-  site = Site.read(folder, patience, lock_design(folder, patience, is_shared: false))
+  var site = Site.read(folder, patience, lock_design(folder, patience, is_shared: false))
   next = Plan(proposal.design(site.plan)) catch _ { panic("the names were checked") }
-  seen = site.survey_at_rest()
-  objections = revision.objections(seen, next, proposal.may_relax)
-  if not objections.is_empty() { fail objections }
+  will_save = not proposal.is_dry_run and next.design() != site.plan.design()
 
-  revised = seen.carried_to(next)
-  if not proposal.is_dry_run {
-    is_new = next.design() != site.plan.design()
-    if is_new { site.save_design(revised) }
-    remove_squares_before(folder, if is_new { site.revision + 1 } else { site.revision })
+  // An older copy of the program knows nothing of the design's lock, and may be running now. It
+  // can't begin a save once the squares have another name, and the second review waits for any that
+  // it has begun. The first keeps a revision that won't go through from disturbing it.
+  is_first = will_save and site.revision is none
+  if is_first {
+    _ = site.review(next, proposal.may_relax)
+    site.rename_squares(0)
   }
 
+  seen = site.review(next, proposal.may_relax) catch e {
+    if is_first { site.rename_squares(none) }
+    fail e
+  }
+
+  revised = seen.carried_to(next)
+  number = (site.revision else 0) + if will_save { 1 } else { 0 }
+  if will_save { site.save_design(number, revised) }
+  if not proposal.is_dry_run { remove_squares_before(folder, number) }
   revision.summary(site.plan, revised)
 }
 
-// Waits for whoever holds a square's lock. It takes them one at a time, since a site may have more
-// squares than a program can have open files.
-fn Site.survey_at_rest(self) -> Survey {
+// Reads the site once each square's lock has been free, and fails if it can't take the new plan. It
+// locks one square at a time, since a site may have more than a program can have open files.
+fn Site.review(self, next: Plan, may_relax: Bool) -> Survey {
   for square, _ in @plan.squares { _ = @lock_square(square) }
   seen = @survey()
   @sync_names()
+
+  objections = revision.objections(seen, next, may_relax)
+  if not objections.is_empty() { fail objections }
   seen
 }
 
-fn Site.save_design(self, revised: Survey) {
-  revision = @revision + 1
+fn Site.rename_squares(edit self, revision: Size?) {
+  io.rename(@squares_folder(), squares_folder(@folder, revision))
+  @revision = revision
+}
+
+fn Site.save_design(self, revision: Size, revised: Survey) {
   squares = squares_folder(@folder, revision)
   @write_squares(squares, revised) catch e {
     io.remove_tree(squares, durable: false) catch _ {}  // Crews may need the room on the disk.

@@ -1,12 +1,12 @@
 // The folder that the crews share.
 //
-//     plan.json            the piles, the spacing table, and how often they've been revised
-//     squares/C_R.json     the state of each pile in one map square
-//     squares-N/C_R.json   the same, in its place, after N revisions
-//     locks/C_R            an empty file, whose flock is that square's lock
-//     locks/rig-HASH       the same for one rig's commands
-//     locks/design         shared by the crews' commands, and held alone by a revision
-//     locks/queue          held while waiting for that one
+//     plan.json              the piles, the spacing table, and how often they've been revised
+//     squares/C_R.json       the state of each pile in one map square
+//     squares-revN/C_R.json  the same, in its place, after N revisions
+//     locks/C_R              an empty file, whose flock is that square's lock
+//     locks/rig-HASH         the same for one rig's commands
+//     locks/design           shared by the crews' commands, and held alone by a revision
+//     locks/queue            held while waiting for that one
 //
 // A lock lasts only as long as a command, and the kernel drops it if the command dies. A claim is
 // a record in a square's file, so it outlasts any crash.
@@ -33,7 +33,7 @@ pub type Site {
   folder: Path,
   patience: Duration,
   design_lock: io.File?,  // While this is held, no other command can revise the plan.
-  revision: Size,
+  revision: Size?,  // none while older versions can use the site, and then 0 until it's revised
   pub readonly plan: Plan,
 }
 
@@ -120,14 +120,17 @@ pub fn Site.read(folder: Path, patience: Duration, take design_lock: io.File?) -
   // The piles and the table are the ones in the plan's file.
   claim if succeeds {
     any io.read(from, _) returned contents {
-      from == plan_path(folder) and json.means_as_saved(json.unmarked(contents), PlanFile {
-        revision: result.revision,
-        spacing: result.plan.spacing,
-        piles: result.plan.piles,
-      })
+      from == plan_path(folder) and any file: PlanFile {
+        json.means_as_saved(json.unmarked(contents), file)
+          and file.spacing == result.plan.spacing
+          and file.piles == result.plan.piles
+          and (file.revision else 0) == (result.revision else 0)
+      }
     }
   }
 
+  // The first revision removes this folder after it has saved the plan, so look for it first.
+  unrevised: Size? = if io.exists(squares_folder(folder, 0)) { 0 } else { none }
   path = plan_path(folder)
   saved = io.read(path)
   file = json.decode_saved<PlanFile>(saved) catch e {
@@ -138,11 +141,11 @@ pub fn Site.read(folder: Path, patience: Duration, take design_lock: io.File?) -
     fail Damaged { file: path.display(), reason: "it lists {e.name} twice" }
   }
 
-  Site { folder, patience, design_lock, revision: file.revision else 0, plan }
+  Site { folder, patience, design_lock, revision: file.revision else unrevised, plan }
 }
 
-fn squares_folder(folder: Path, revision: Size) -> Path {
-  if revision == 0 { "{folder}/squares" } else { "{folder}/squares-{revision}" }
+fn squares_folder(folder: Path, revision: Size?) -> Path {
+  if revision is some(number) { "{folder}/squares-rev{number}" } else { "{folder}/squares" }
 }
 
 fn Site.squares_folder(self) -> Path { squares_folder(@folder, @revision) }
