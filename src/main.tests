@@ -983,14 +983,10 @@ fn play(edit expected: Model, step: Step) {
 
 fn with_model(spots: [Spot], scene: fn(edit Model)) {
   with_sheets(() => {
-    var piles = "name,x,y\n", rows = "until_hours,distance_m\n"
-    for index, spot in spots { piles.add("P{index},{spot.x},{spot.y}\n") }
-    for (hours, meters) in model.rows { rows.add("{hours},{meters}\n") }
-    write_file("piles.csv", piles)
-    write_file("spacing.csv", rows)
-    expect run_command(init_command).exit_code == 0
-
     var expected = Model(spots)
+    write_file("piles.csv", expected.pile_sheet())
+    write_file("spacing.csv", expected.spacing_sheet())
+    expect run_command(init_command).exit_code == 0
     scene(edit expected)
   })
 }
@@ -1049,8 +1045,9 @@ fn send(edit expected: Model, report: AnyReport) {
 fn expect_status(expected: Model) {
   set_clock(noon + 1h * expected.hour)
   lines = status_lines("")
-  expect lines.size == 12
-  for pile, line in lines {
+  expect lines.size == expected.listed.size
+  for at, line in lines {
+    pile = expected.listed[at]
     expect line.starts_with("P{pile} ") and line.ends_with("  {expected.remark(pile)}")
   }
 }
@@ -1416,3 +1413,63 @@ test "an older copy can read the plan until it's revised, and not afterward" wit
 
 data OlderPlan { spacing: Spacing, piles: List<Pile> }
 OlderPlan is Json
+
+data AnyRevision {
+  edits: [(Few, model.Edit); 2]?,
+  spacing: model.Table?,
+  may_relax: Bool,
+  is_dry_run: Bool,
+}
+
+fn try_revision(edit expected: Model, revision: AnyRevision) {
+  AnyRevision { edits, spacing, may_relax, is_dry_run } = revision
+  changes = if edits is some(some_edits) {
+    some_edits.map(((pile, change)) => (Int(pile), change))
+  } else {
+    []
+  }
+
+  next = expected.edited(changes, spacing)
+  write_file("piles.csv", next.pile_sheet())
+  write_file("spacing.csv", next.spacing_sheet())
+
+  var command = "site revise"
+  if edits is not none { command.add(" --piles piles.csv") }
+  if spacing is not none { command.add(" --spacing spacing.csv") }
+  if may_relax { command.add(" --relax") }
+  if is_dry_run { command.add(" --dry-run") }
+  set_clock(noon + 1h * expected.hour)
+  reply = run_command(command)
+
+  refusals = expected.refusals(next, may_relax)
+  if (edits is none and spacing is none) or next.listed.is_empty() {
+    expect reply.exit_code == 2
+  } else if not refusals.is_empty() {
+    expect reply == refuses(refusals)
+  } else {
+    count = next.listed.size.with_noun("pile", "piles")
+    headline = if is_dry_run { "would be revised: {count}" } else { "revised: {count}" }
+    expect reply == says_lines([headline] + expected.news(next))
+    if not is_dry_run { expected = next }
+  }
+}
+
+test "any revision, and all the work after it, matches the model" (
+  spots: [Spot; 12],
+  turns: [(AnyRevision, Step, AnyReport); 10],
+) with scenarios {
+  with_model(spots, (edit expected) => {
+    for rig in Rig.all { play(edit expected, :ask_near(rig, 0, 11)) }
+    for (revision, step, report) in turns {
+      try_revision(edit expected, revision)
+      expect_status(expected)
+      if step is :ask_for(rig, pile) | :ask_near(rig, pile, _) and not expected.listed.has(pile) {
+        expect run_command("site claim P{pile} --rig {rig.name}").exit_code == 2
+      } else {
+        play(edit expected, step)
+      }
+
+      if expected.listed.has(report.pile) { send(edit expected, report) }
+    }
+  })
+}

@@ -7,13 +7,21 @@ pub type Place = Int where -7 <= it <= 7
 pub data Spot { x: Place, y: Place }
 
 // Each row is the age until which a distance has to be kept.
-pub const rows: [(Int, Int)] = [(0, 5), (2, 4), (5, 2)]
+pub table Table | rows: [(Int, Int)] {
+  usual         | [(0, 5), (2, 4), (5, 2)]
+  longer        | [(3, 5), (9, 3)]
+  wider         | [(0, 7), (2, 4), (5, 2)]
+  shorter       | [(1, 6), (5, 2)]
+  narrow        | [(9, 3)]
+}
 
 type Stage = planned | claimed(rig: Text) | bored(rig: Text) | poured(rig: Text, hour: Int)
 
 pub type Model {
   spots: List<Spot>,
   stages: List<Stage>,
+  pub listed: List<Int>,  // the piles that the design has, in its order
+  spacing: Table = :usual,
   began: Map<Int, Int> = Map(),  // the hour when each pile's work began
   pub hour: Int = 0,
 }
@@ -25,8 +33,11 @@ pub type Expected =
   | refusal
 
 pub fn Model.new(spots: [Spot]) -> Model {
-  Model { spots: copy spots, stages: spots.map(_ => Stage.planned) }
+  listed = List.filled_by(spots.size, pile => pile)
+  Model { spots: copy spots, stages: spots.map(_ => Stage.planned), listed }
 }
+
+fn Table.widest(self) -> Int { @rows[0].1 }
 
 fn Model.gap_squared(self, a: Int, b: Int) -> Int {
   (@spots[a].x - @spots[b].x).pow(2) + (@spots[a].y - @spots[b].y).pow(2)
@@ -34,7 +45,7 @@ fn Model.gap_squared(self, a: Int, b: Int) -> Int {
 
 fn Model.piles_where(self, is_wanted: fn(Int) -> Bool) -> List<Int> {
   var found = List<Int>()
-  for pile in 0..@spots.size {
+  for pile in @listed {
     if is_wanted(pile) { found.push(pile) }
   }
 
@@ -43,7 +54,7 @@ fn Model.piles_where(self, is_wanted: fn(Int) -> Bool) -> List<Int> {
 
 fn Model.responsible(self, pile: Int, hour: Int) -> List<Int> {
   @piles_where(
-    other => other != pile and rows.any(((until, meters)) => {
+    other => other != pile and @spacing.rows.any(((until, meters)) => {
       @gap_squared(pile, other) < meters * meters and match @stages[other] {
         :planned => false
         :claimed(_) | :bored(_) => true
@@ -64,7 +75,9 @@ fn Model.opening(self, pile: Int) -> Int? {
 
 fn Model.blocks(self, pile: Int) -> Int {
   @piles_where(other => {
-    other != pile and @stages[other] is :planned and @gap_squared(pile, other) < 25
+    other != pile
+      and @stages[other] is :planned
+      and @gap_squared(pile, other) < @spacing.widest().pow(2)
   }).size
 }
 
@@ -167,7 +180,7 @@ pub fn Model.engineer_warnings(self, pile: Int) -> List<Text> {
   var lines = List<Text>()
   for other, stage in @stages {
     :poured(rig, ended) = stage else continue
-    is_broken = rows.any(((hours, meters)) => {
+    is_broken = @spacing.rows.any(((hours, meters)) => {
       @gap_squared(pile, other) < meters * meters and -hours < ended - own_end < hours
     })
 
@@ -193,12 +206,96 @@ pub fn Model.remark(self, pile: Int) -> Text {
       if hour == @hour { "clear" } else { "opens {hour_text(hour)} ({responsible})" }
     }
     :claimed(_) | :bored(_) => {
-      zone = "keep 5 m clear, since {hour_text(@began[pile])}"
+      zone = "keep {@spacing.widest()} m clear, since {hour_text(@began[pile])}"
       if responsible.is_empty() { zone } else { "{zone}; TOO NEAR {responsible}" }
     }
     :poured(_, ended) => {
-      (until, meters) = rows.first_where(row => @hour - ended < row.0) else return "hardened"
+      (until, meters) =
+        @spacing.rows.first_where(row => @hour - ended < row.0) else return "hardened"
       "keep {meters} m clear until {hour_text(ended + until)}"
     }
   }
+}
+
+pub fn Model.pile_sheet(self) -> Text {
+  "name,x,y\n" + @listed.map(pile => "P{pile},{@spots[pile].x},{@spots[pile].y}\n").join("")
+}
+
+pub fn Model.spacing_sheet(self) -> Text {
+  "until_hours,distance_m\n" + @spacing.rows.map(row => "{row.0},{row.1}\n").join("")
+}
+
+pub type Edit = put(Spot) | put_last | remove
+
+// What the engineer would have, whether or not it's allowed.
+pub fn Model.edited(self, edits: [(Int, Edit)], spacing: Table?) -> Model {
+  var next = Model { ..self, spacing: spacing else @spacing }
+  for (pile, change) in edits {
+    if change is :put(spot) { next.spots[pile] = spot } else { next.listed.retain(p => p != pile) }
+    if change is not :remove { next.listed.push_unique(pile) }
+  }
+
+  next
+}
+
+fn by_name(piles: [Int]) -> List<Int> { piles.sorted_by(pile => "P{pile}") }
+
+fn Model.describe(self, pile: Int) -> Text {
+  match @stages[pile] {
+    :planned => "P{pile} is planned"
+    :claimed(rig) => "P{pile} is claimed by {rig}"
+    :bored(rig) => "P{pile} is bored by {rig}"
+    :poured(rig, hour) => "P{pile} is poured by {rig}, ended {hour_text(hour)}"
+  }
+}
+
+pub fn Model.refusals(self, next: Model, may_relax: Bool) -> List<Text> {
+  var reasons = List<Text>()
+  for pile in by_name(@piles_where(pile => @stages[pile] is not :planned)) {
+    if not next.listed.has(pile) {
+      reasons.push("{@describe(pile)}, so it can't be removed")
+    } else if next.spots[pile] != @spots[pile] {
+      reasons.push("{@describe(pile)}, so it can't be moved")
+    }
+  }
+
+  claimed = by_name(@piles_where(pile => @stages[pile] is :claimed(_)))
+  for at, a in claimed {
+    for b in claimed[at + 1..] {
+      if @gap_squared(a, b) < next.spacing.widest().pow(2) {
+        reasons.push("P{a} and P{b} are both claimed, and would be too near each other")
+      }
+    }
+  }
+
+  is_as_strict =
+    @spacing.rows.all(was => next.spacing.rows.any(row => row.0 >= was.0 and row.1 >= was.1))
+  if not is_as_strict and not may_relax {
+    reasons.push("the new table is less strict. Add --relax if that is meant")
+  }
+
+  reasons.map(reason => "not revised: {reason}")
+}
+
+// The lines below the count, in the answer to a revision that isn't refused.
+pub fn Model.news(self, next: Model) -> List<Text> {
+  var lines = List<Text>()
+  for pile in by_name(List.filled_by(@spots.size, pile => pile)) {
+    place = "x {next.spots[pile].x} m, y {next.spots[pile].y} m"
+    match (@listed.has(pile), next.listed.has(pile)) {
+      (true, false) => lines.push("  removed P{pile}")
+      (false, true) => lines.push("  added P{pile} at {place}")
+      (true, true) if next.spots[pile] != @spots[pile] => lines.push("  moved P{pile} to {place}")
+      else => {}
+    }
+  }
+
+  if next.spacing != @spacing { lines.push("  the table changed") }
+  for pile in by_name(next.listed) {
+    for other in names(next.threats(pile)) {
+      lines.push("warning: {@describe(pile)}, and is too near {other}. Tell that crew")
+    }
+  }
+
+  lines
 }
