@@ -1,5 +1,5 @@
 #!/usr/bin/env python3
-"""Eight real crews finish a site at once, while their commands are killed at random."""
+"""Eight real crews finish a site at once, while it's revised and commands are killed at random."""
 import itertools
 import math
 import os
@@ -46,14 +46,30 @@ def crew(rig):
         assert code == 0 and "warning" not in output, output
 
 
+def engineer(crews):
+    """Keeps changing the map squares, without ever allowing less than SPACING."""
+    revisions = 0
+    for table in itertools.cycle(["wider.csv", "spacing.csv"]):
+        if all(work.done() for work in crews):
+            return revisions
+        code, output = run("revise", "--spacing", table, "--relax")
+        # No two piles are between 8 and 8.4 m apart, so both tables allow the same.
+        assert code == 0 and "warning" not in output, output
+        revisions += 1
+        time.sleep(0.05)
+
+
 with open("piles.csv", "w") as sheet:
     sheet.write("name,x,y\n" + "".join(f"{name},{x},{y}\n" for name, (x, y) in PILES.items()))
-with open("spacing.csv", "w") as sheet:
-    sheet.write(f"until_hours,distance_m\n0,{SPACING}\n")
+for table, distance in [("spacing.csv", SPACING), ("wider.csv", SPACING + 0.4)]:
+    with open(table, "w") as sheet:
+        sheet.write(f"until_hours,distance_m\n0,{distance}\n")
 subprocess.run(SITE + ["init", "--piles", "piles.csv", "--spacing", "spacing.csv"], check=True)
 
 with ThreadPoolExecutor(8) as pool:
-    shifts = sum(pool.map(crew, [f"rig{n}" for n in range(8)]), [])
+    crews = [pool.submit(crew, f"rig{n}") for n in range(8)]
+    assert engineer(crews) > 0
+    shifts = sum((work.result() for work in crews), [])
 
 assert sorted(pile for pile, _, _ in shifts) == sorted(PILES), "each pile is bored exactly once"
 for (a, a_start, a_end), (b, b_start, b_end) in itertools.combinations(shifts, 2):

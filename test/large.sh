@@ -29,3 +29,16 @@ test "$(grep -c '^warning: P19500 is poured by red, .* Tell the engineer$' out)"
 "$PROGRAM" site claim P10250 --rig red
 "$PROGRAM" site bored P10250 --rig blue --unclaimed > out
 grep -q '^warning: red had claimed P10250, ' out
+
+# A revision needs few open files, however many squares there are. This moves every planned pile.
+ulimit -n 64
+awk -F, -v OFS=, 'NR > 1 && $1 !~ /^P(19500|18000|10250)$/ { $3 = sprintf("%.3f", $3 + 0.5) } 1' \
+  piles.csv > moved.csv
+printf 'until_hours,distance_m\n48,10000\n' > wider.csv
+"$PROGRAM" site revise --piles moved.csv --spacing wider.csv > out
+test "$(grep -c '^  moved ' out)" = 19997
+test "$(grep -c '^warning: P10250 is bored by blue, and is too near P1[89][05]00\. ' out)" = 2
+
+"$PROGRAM" site revise --piles piles.csv --spacing spacing.csv --relax > out
+"$PROGRAM" site status > out
+test "$(grep -c ' by ' out)" = 3

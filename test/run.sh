@@ -54,5 +54,18 @@ expect_exit 0 "$PROGRAM" shared claim B --rig red
 test "$(stat -c %a shared/squares shared/locks | sort -u)" = 775
 test "$(stat -c %a shared/squares/* shared/locks/* | sort -u)" = 664
 
+# They still do after a revision, whatever the engineer's umask.
+umask 077
+printf 'until_hours,distance_m\n48,30\n' > wider.csv
+expect_exit 4 flock shared/locks/5_0 "$PROGRAM" shared --wait 100ms revise --spacing wider.csv
+expect_exit 0 "$PROGRAM" shared revise --spacing wider.csv
+expect_text out 'the table changed'
+printf 'Z,-100,0\n' >> piles.csv
+expect_exit 0 "$PROGRAM" shared revise --piles piles.csv
+expect_text out 'added Z at x -100 m, y 0 m'
+test "$(ls -A shared | tr '\n' ' ')" = 'locks plan.json squares-rev2 '
+test "$(stat -c %a shared/squares-rev2)" = 775
+test "$(stat -c %a shared/plan.json shared/squares-rev2/* shared/locks/* | sort -u)" = 664
+
 expect_exit 0 "$PROGRAM" --help
 expect_text out usage
