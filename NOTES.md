@@ -41,6 +41,14 @@ None.
 - Exactly the table's distance is far enough, and exactly its age is old enough.
 - A revision matches piles by name, and only planned ones can be moved or removed. Its table applies
   at once to all recorded work, from the recorded ends, so a hardened pile can get a zone again.
+- Claims and reports wait for a revision, even a dry run, and queue behind one that's waiting. So a
+  revision that's waiting for a stuck command holds up every crew, for as long as its `--wait`.
+- A revision moves the squares to `squares-revN`, and removes the earlier ones. If it can't remove
+  them, it says so on standard error and still exits with 0.
+- On a site from an older version, the first claim, report or revision makes two empty lock files,
+  even if it's refused or is a dry run.
+- An older copy of the program can use a site until its first revision. It may fail with exit 3
+  while that runs, or after it was cut short, but nothing that it saves is lost.
 - Only two claims can be too near for a revision. A hole or a pour that's too near gets a warning.
 - Lengths have up to six decimal places and hours up to two. More are refused, and never rounded.
 - A table's hours have to rise from row to row, and its distances can't.

@@ -72,6 +72,7 @@ spec fn has_changed(seen: Survey, area: Area) -> Bool {
 // A rig holds one unreported claim at a time. So a crew whose command died before it answered can
 // ask again, and learns which pile it has.
 pub fn request(site: Site, rig: Name, wish: Wish) -> Reply {
+  proved require site.holds_design()
   claim if succeeds and result is :granted(pile) | :granted_before(pile) {
     is_saved_and_clear(pile, rig) and if wish is :exactly(wanted) { pile == wanted }
   }
@@ -139,6 +140,7 @@ pub fn request(site: Site, rig: Name, wish: Wish) -> Reply {
 }
 
 fn try_pile(site: Site, rig: Name, pile: Pile) -> Reply {
+  proved require site.holds_design()
   claim if succeeds and result is :granted(given) | :granted_before(given) {
     given == pile and is_saved_and_clear(pile, rig)
   }
@@ -169,6 +171,7 @@ fn try_pile(site: Site, rig: Name, pile: Pile) -> Reply {
 
 // The rig's lock keeps its own report from ending the claim that a request has just found.
 pub fn report(site: Site, pile: Pile, news: Report) -> Receipt {
+  proved require site.holds_design()
   claim before Site.lock_area(_, _) { Site.lock_rig(rig: news.rig) returned _ }
 
   // No pour is missed for being in another square: a pile that wasn't read couldn't break the

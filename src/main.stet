@@ -16,7 +16,7 @@ import ./survey { Reach }
 import ./wording
 
 // Once the site is made, a pile's state is only written by the function whose callers have to prove
-// the rules.
+// the rules, or by a revision.
 claim never uses files except [
   files.read,
   site.create,
@@ -183,6 +183,7 @@ spec fn is_true_grant(text: [u8], wanted: Name?, rig: Name) -> Bool {
 }
 
 fn claim_pile(site: Site, name: Name?, options: Claim) -> Answer {
+  proved require site.holds_design()
   claim if succeeds and result.outcome is :done { is_true_grant(result.text, name, options.rig) }
 
   reply = claims.request(site, options.rig, wish(site.plan, name, options))
@@ -191,6 +192,7 @@ fn claim_pile(site: Site, name: Name?, options: Claim) -> Answer {
 }
 
 fn record(site: Site, name: Name, report: Report) -> Answer {
+  proved require site.holds_design()
   claim if succeeds and result.outcome is :done { is_recorded(name, report) }
 
   receipt = claims.report(site, site.plan.pile(name), report) catch Refused(refused) {

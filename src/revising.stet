@@ -5,10 +5,42 @@
 part of site
 
 import file_details
-import ./revision { Proposal, Summary }
+import ./revision { Proposal, Summary, is_harmless }
 
 // Fails with the Objections if it's refused.
 pub fn revise(folder: Path, patience: Duration, proposal: Proposal) -> Summary {
+  claim before Site.read(_, _, _) { lock_design(is_shared: false) returned _ }
+
+  // What's saved is the design that was asked for, with all the work that was last read and no
+  // other.
+  claim before Site.save_design(_, _, revised) {
+    last Site.survey returned seen
+      and revised.plan.piles == (proposal.piles else seen.plan.piles)
+      and revised.plan.spacing == (proposal.spacing else seen.plan.spacing)
+      and is_harmless(seen, revised.plan, proposal.may_relax)
+      and (every work in seen.records() { work.state is :planned or revised.records().has(work) })
+      and every work in revised.records() { work.state is :planned or seen.records().has(work) }
+  }
+
+  // It only answers without saving if the site has that design already.
+  claim if succeeds and not proposal.is_dry_run {
+    Site.save_design returned _
+      or last Site.survey returned seen and proposal.design(seen.plan) == seen.plan.design()
+  }
+
+  // The squares that are in use are never removed.
+  claim before remove_squares_before(_, number) {
+    Site.save_design(revision: number) returned _
+      or any Site.read(_, _, _) returned site { number == (site.revision else 0) }
+  }
+
+  claim never uses Area.save
+  claim if proposal.is_dry_run {
+    Site.rename_squares never called
+      and Site.save_design never called
+      and remove_squares_before never called
+  }
+
   var site = Site.read(folder, patience, lock_design(folder, patience, is_shared: false))
   next = Plan(proposal.design(site.plan)) catch _ { panic("the names were checked") }
   will_save = not proposal.is_dry_run and next.design() != site.plan.design()
@@ -37,6 +69,11 @@ pub fn revise(folder: Path, patience: Duration, proposal: Proposal) -> Summary {
 // Reads the site once each square's lock has been free, and fails if it can't take the new plan. It
 // locks one square at a time, since a site may have more than a program can have open files.
 fn Site.review(self, next: Plan, may_relax: Bool) -> Survey {
+  claim if succeeds { last Site.survey returned seen and identical(seen, result) }
+  claim if succeeds {
+    identical(result.plan, @plan) and is_harmless(result, next, may_relax)
+  }
+
   for square, _ in @plan.squares { _ = @lock_square(square) }
   seen = @survey()
   @sync_names()
@@ -52,6 +89,20 @@ fn Site.rename_squares(edit self, revision: Size?) {
 }
 
 fn Site.save_design(self, revision: Size, revised: Survey) {
+  proved require revision > (@revision else 0)
+
+  // The plan is saved last, and names the folder that has just been written.
+  claim if succeeds { io.save(durable: true) returned _ }
+  claim before io.save(path, contents, _) {
+    path == plan_path(@folder)
+      and Site.write_squares(to: squares_folder(@folder, revision)) returned _
+      and json.means_as_saved(contents, PlanFile {
+        revision,
+        spacing: revised.plan.spacing,
+        piles: revised.plan.piles,
+      })
+  }
+
   squares = squares_folder(@folder, revision)
   @write_squares(squares, revised) catch e {
     io.remove_tree(squares, durable: false) catch _ {}  // Crews may need the room on the disk.
@@ -65,6 +116,20 @@ fn Site.save_design(self, revision: Size, revised: Survey) {
 // What's new gets the permissions of what it replaces, so that the engineer's umask can't shut the
 // crews out.
 fn Site.write_squares(self, to: Path, revised: Survey) {
+  claim if succeeds {
+    every square, listed in revised.squares {
+      any write_square(path, positions, _) returned _ {
+        path == square_path(to, square) and positions == listed
+      }
+    }
+  }
+
+  claim if succeeds {
+    after write_square(_, _, _) returned _ {
+      any io.sync_tree(path) returned _ { path == to }
+    }
+  }
+
   sample = @plan.squares.keys().first().map(square => @square_path(square))
   io.remove_tree(to, durable: false)  // A revision that was cut short may have left it.
   io.make_folders(to)
@@ -73,10 +138,7 @@ fn Site.write_squares(self, to: Path, revised: Survey) {
   }
 
   for square, positions in revised.squares {
-    file = io.create_new("{to}/{file_name(square)}.json", replacing: sample)
-    file.add(file_text(SquareFile { positions }))
-    file.close()
-
+    write_square(square_path(to, square), positions, sample)
     if not @plan.squares.has(square) {
       lock = lock_path(@folder, file_name(square))
       io.remove(lock, durable: false)  // The same goes for this, and nobody can be using it.
@@ -86,6 +148,18 @@ fn Site.write_squares(self, to: Path, revised: Survey) {
 
   io.sync_tree(to)
   io.sync_tree("{@folder}/locks")
+}
+
+fn write_square(path: Path, positions: [Position], sample: Path?) {
+  claim if succeeds {
+    any io.File.add(file, contents) returned _ {
+      file.name == path.display() and json.means_as_saved(contents, SquareFile { positions })
+    }
+  }
+
+  file = io.create_new(path, replacing: sample)
+  file.add(file_text(SquareFile { positions }))
+  file.close()
 }
 
 // The revision stands even if this fails, and its warnings have to be printed. The next one tries

@@ -13,7 +13,7 @@ test "only a planned pile can be moved or removed, even with --relax" {
 
 test "two claims are compared where they stand, by the new table's widest distance" {
   positions = [at("B", 9, claimed("red")), at("A", 0, claimed("blue")), at("C", 1, bored("green"))]
-  pair = (positions[1].pile, positions[0].pile)
+  pair = (positions[1], positions[0])
   with_survey(positions, seen => {
     expect objections(seen, plan_of(positions, 9), false).is_empty()
     expect objections(seen, plan_of(positions, 9.000001), true).crowded == [pair]

@@ -93,6 +93,8 @@ fn take_lock(file: io.File, patience: Duration, is_shared: Bool) {
 // A site from an older version doesn't have these two locks yet. Crews only open them to read, so
 // it doesn't matter which account made them.
 fn lock_whole_site(folder: Path, name: Str, patience: Duration, is_shared: Bool) -> io.File {
+  claim never uses files except [files.read, io.open_to_write, io.File.lock]
+
   path = lock_path(folder, name)
   if not io.exists(path) {
     _ = io.open(plan_path(folder))  // Nothing is made in a folder that isn't a site.
@@ -107,12 +109,26 @@ fn lock_whole_site(folder: Path, name: Str, patience: Duration, is_shared: Bool)
 // Take this before any other lock. Crews whose commands kept overlapping could keep a revision out
 // for good, so once one is waiting, they queue behind it.
 fn lock_design(folder: Path, patience: Duration, is_shared: Bool) -> io.File {
+  claim if succeeds { result.name == lock_path(folder, "design").display() }
+  claim if succeeds {
+    any io.File.lock(file, _, shared) returned _ {
+      file.name == result.name and shared == is_shared
+    }
+  }
+
   _queue = lock_whole_site(folder, "queue", patience, is_shared)
   lock_whole_site(folder, "design", patience, is_shared)
 }
 
+pub spec fn Site.holds_design(self) -> Bool {
+  @design_lock is some(file) and file.name == lock_path(@folder, "design").display()
+}
+
 // For a crew's command. `patience` is how long to wait for each lock.
 pub fn Site.open(folder: Path, patience: Duration) -> Site {
+  claim before Site.read(_, _, _) { lock_design returned _ }
+  claim if succeeds { result.holds_design() }
+
   Site.read(folder, patience, lock_design(folder, patience, is_shared: true))
 }
 
@@ -152,7 +168,9 @@ fn Site.squares_folder(self) -> Path { squares_folder(@folder, @revision) }
 
 pub fn Site.is_outdated(self) -> Bool { Site.read(@folder, @patience, none).revision != @revision }
 
-fn Site.square_path(self, square: Square) -> Path { "{@squares_folder()}/{file_name(square)}.json" }
+fn square_path(squares: Path, square: Square) -> Path { "{squares}/{file_name(square)}.json" }
+
+fn Site.square_path(self, square: Square) -> Path { square_path(@squares_folder(), square) }
 
 fn Site.read_square(self, square: Square, piles: [Pile]) -> List<Position> {
   claim if succeeds { result.map(position => position.pile) == piles }
@@ -260,6 +278,7 @@ pub type Area {
   claim @own_square.has(@position)
 
 pub fn Site.lock_area(self, pile: Pile) -> Area {
+  proved require @holds_design()
   claim before Site.read_square(_, wanted, _) { Site.lock_square(square: wanted) returned _ }
 
   // The Area keeps every lock that was taken.
@@ -281,6 +300,11 @@ pub fn Site.lock_area(self, pile: Pile) -> Area {
     after Site.read_square(_, _, _) returned _ {
       any io.sync(path) returned _ { path == @squares_folder() }
     }
+  }
+
+  // So is the one that holds the plan, in case a revision was killed as it saved that.
+  claim if succeeds {
+    any io.sync(path) returned _ { path == @folder }
   }
 
   // The site's own name is synced too, since nothing in the site lasts without it.

@@ -58,13 +58,36 @@ pub fn Survey.positions(self) -> List<Position> {
 
 // The same moment on another plan. A pile that's in both keeps its state, and any other is planned.
 pub fn Survey.carried_to(self, plan: Plan) -> Survey {
-  var states = Map<Pile, State>(), squares = Map<Square, List<Position>>()
-  for position in @positions() { states[position.pile] = position.state }
+  claim identical(result.plan, plan) and result.now == @now
+  claim every work in @records() {
+    if plan.piles.has(work.pile) { result.records().has(work) }
+  }
+
+  claim every work in result.records() { work.state is :planned or @records().has(work) }
+
+  states = @states()
+  var squares = Map<Square, List<Position>>()
   for square, piles in plan.squares {
+    invariant every _, listed in squares {
+      every position in listed { position.state == (states.get(position.pile) else :planned) }
+    }
+
     squares[square] = piles.map(pile => Position { pile, state: states.get(pile) else :planned })
   }
 
-  Survey(plan, squares, @now)
+  carried = Survey(plan, squares, @now)
+  proof carried.squares_hold_the_records()
+  prove every work in carried.records() { work.state == (states.get(work.pile) else :planned) }
+  carried
+}
+
+fn Survey.states(self) -> Map<Pile, State> {
+  claim every position in @records() { result.get(position.pile) == position.state }
+  claim every pile, state in result { @records().has(Position { pile, state }) }
+
+  var states = Map<Pile, State>()
+  for position in @positions() { states[position.pile] = position.state }
+  states
 }
 
 // Whether another pile is near enough to block this one, or to be blocked by it. Two piles at the

@@ -171,8 +171,8 @@ pub fn objections_text(objections: Objections) -> Text {
     reasons.push("{position_text(displaced.work)}, so it can't be {change}")
   }
 
-  for (a, b) in objections.crowded.sorted_by(pair => (pair.0.name[..], pair.1.name[..])) {
-    reasons.push("{a.name} and {b.name} are both claimed, and would be too near each other")
+  for (a, b) in objections.crowded.map(pair => (pair.0.pile.name, pair.1.pile.name)).sorted() {
+    reasons.push("{a} and {b} are both claimed, and would be too near each other")
   }
 
   if objections.needs_relax {
