@@ -1268,6 +1268,40 @@ test "a revised site's missing square is damage" with scenarios {
   })
 }
 
+test "a revision that fills the disk gives the room back" with scenarios {
+  with_revision_ahead(() => {
+    before = run_command("site status")
+    main_host().edit_disk(disk => { disk.free_bytes = 500 })
+    expect run_command(revise_command).exit_code == 3
+    expect run_command("site status") == before
+    run_all(["claim E --rig blue"])
+  })
+}
+
+test "a revision stands if the earlier squares can't be removed, and a repeat removes them"
+    with scenarios {
+  with_revision_ahead(() => {
+    stray = "site/squares-rev0/kept/note"
+    write_file("site/squares/kept/note", "")
+    main_host().edit_disk(disk => { disk.denied = [stray] })
+    reply = run_command(revise_command)
+    expect reply.exit_code == 0 and reply.stdout.starts_with("revised: 5 piles\n  moved A")
+    expect reply.stderr.starts_with("pileclaim: an earlier design's squares are left behind")
+
+    main_host().edit_disk(disk => { disk.denied = [] })
+    expect run_command(revise_command) == says("revised: 5 piles")
+    expect read_file(stray) is none
+  })
+}
+
+test "a revision doesn't need to open another rig's lock" with scenarios {
+  with_revision_ahead(() => {
+    write_file("site/locks/rig-private", "")
+    main_host().edit_disk(disk => { disk.denied = ["site/locks/rig-private"] })
+    expect run_command(revise_command).exit_code == 0
+  })
+}
+
 test "whatever fails, a revision is made whole or not at all" with scenarios {
   is_first = each(true, false)
   with_revision_ahead(() => {

@@ -147,7 +147,7 @@ fn Site.write_squares(self, to: Path, revised: Survey) {
   }
 
   io.sync_tree(to)
-  io.sync_tree("{@folder}/locks")
+  io.sync("{@folder}/locks")
 }
 
 fn write_square(path: Path, positions: [Position], sample: Path?) {
