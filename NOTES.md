@@ -1,7 +1,10 @@
 # Notes
 
 ## Open questions
-None.
+- Should `--correct` be able to date a pour before its work began? The ticket lets any past time
+  replace the end, but rule 9 forbids that, and a mistyped year would open the ground around fresh
+  concrete. So it's refused. A pour that an older version recorded has lost its start, so there any
+  past time is believed.
 
 ## Rules that must always hold
 1. Two claims are never closer than the engineer's spacing, even if they lie in different map
@@ -20,6 +23,7 @@ None.
 7. `claim` exits with 0 only if the pile that it names is saved for that rig, and is clear.
 8. A report that puts another crew's claim or open hole in a zone warns of it.
 9. No report, with any flags, dates the pour of a claimed or bored pile before its recorded start.
+   The pour keeps that start, so a correction can't either.
 10. A crew can always record a hole that it drilled on a planned or claimed pile, and no other rig
     can then free that ground, even by a command that's running at the same moment. Like any
     report, it has to be sent again if it meets a damaged square (exit 3) or a busy lock (exit 4).
@@ -34,6 +38,8 @@ None.
 15. No zone gets smaller or ends sooner by a revision, unless `--relax` was given.
 16. A revision warns of every claim and open hole that's in a zone afterward.
 17. An older copy of the program that's started after a revision never answers by the old design.
+18. A pour's end only moves earlier by `--correct`, from the rig that poured it.
+19. A correction leaves the pile poured by the same rig, and changes no other pile's record.
 
 ## Other rules
 - Distances are between centers. An engineer who means the clear ground between two piles has to add
@@ -47,8 +53,9 @@ None.
   them, it says so on standard error and still exits with 0.
 - On a site from an older version, the first claim, report or revision makes two empty lock files,
   even if it's refused or is a dry run.
-- An older copy of the program can use a site until its first revision. It may fail with exit 3
-  while that runs, or after it was cut short, but nothing that it saves is lost.
+- An older copy of the program fails with exit 3 on a square that has a pour with a start. One from
+  before `revise` also fails on a revised site, and may while the first revision runs or after it
+  was cut short. Nothing that it saves is lost.
 - Only two claims can be too near for a revision. A hole or a pour that's too near gets a warning.
 - Lengths have up to six decimal places and hours up to two. More are refused, and never rounded.
 - A table's hours have to rise from row to row, and its distances can't.
@@ -67,8 +74,14 @@ None.
   before any other, and a repeat of the report doesn't give it.
 - A hole that's backfilled has to be reported as poured, and its pile can't be claimed again.
 - A pile's start is the second in which it was claimed, or else reported as bored, and `status`
-  shows it. A pour may end exactly then, but not in the future. Reporting it again keeps the first
-  end, unless `--ended` gives a later one.
+  shows it until the pour. A pour may end exactly then, but not in the future. Reporting it again
+  keeps the recorded end, unless `--ended` gives a later one, or any other with `--correct`.
+- `--correct` needs `--ended`, and ignores `--unclaimed`. It's refused for the first of these that
+  applies: the pile isn't poured, it's another rig's, the time is in the future, or it's before the
+  start. A pour that was reported straight onto a planned pile has no start.
+- A correction to the recorded end is answered as a repeated pour. Ends are compared exactly but
+  printed rounded up, so a correction of under a second may show the same time twice. The end that
+  was replaced is printed once, and isn't kept.
 - Work without a claim, and a later end to a pour, are recorded even if they put another crew in a
   zone. The report then warns of it, and `status` marks that crew's pile TOO NEAR.
 - Warnings for the engineer come last, sorted by name. Two pours never break a row of 0 hours.
