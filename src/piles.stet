@@ -16,7 +16,10 @@ pub data Pile { name: Name, center: Point }
 pub Pile is Json
 
 pub data Work { rig: Name, since: Moment }
-pub data Pour { rig: Name, ended: Moment }
+
+// `since` is when its work began. That's unknown if the pile was never claimed or bored, or if an
+// older version recorded the pour.
+pub data Pour { rig: Name, ended: Moment, since: Moment? = none }
 
 // A claimed pile may already be a hole, since its crew may have failed to report that. So the two
 // states restrict their neighbors alike, and neither expires.
@@ -34,6 +37,14 @@ pub fn State.rig(self) -> Name? {
     :planned => none
     :claimed(work) | :bored(work) => work.rig
     :poured(pour) => pour.rig
+  }
+}
+
+pub fn State.since(self) -> Moment? {
+  match self {
+    :planned => none
+    :claimed(work) | :bored(work) => work.since
+    :poured(pour) => pour.since
   }
 }
 

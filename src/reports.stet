@@ -29,9 +29,13 @@ pub spec fn keeps_ground_safe(was: State, next: State) -> Bool {
       :planned => was is :claimed(_)
       :claimed(_) => next == was
       :bored(hole) => hole.since == work.since and (hole.rig == work.rig or was is :claimed(_))
-      :poured(pour) => pour.ended >= work.since and pour.rig == work.rig
+      :poured(pour) =>
+        pour.since == work.since and pour.ended >= work.since and pour.rig == work.rig
     }
-    :poured(pour) => next is :poured(later) and later.ended >= pour.ended and later.rig == pour.rig
+    :poured(pour) => next is :poured(later)
+      and later.ended >= pour.ended
+      and later.rig == pour.rig
+      and later.since == pour.since
   }
 }
 
@@ -100,7 +104,8 @@ pub fn apply(state: State, report: Report, now: Moment) -> State {
       :claimed(work) | :bored(work) => :bored(Work { rig: report.rig, since: work.since })
       :poured(_) => fail Refusal.goes_backward
     }
-    :poured(ended) => :poured(Pour { rig: report.rig, ended: pour_end(state, ended, now) })
+    :poured(ended) =>
+      :poured(Pour { rig: report.rig, ended: pour_end(state, ended, now), since: state.since() })
   }
 }
 

@@ -10,10 +10,13 @@ fn without_claim(state: State, finding: Finding) -> State {
   apply(state, Report { rig: "red", finding, is_unclaimed: true }, evening)
 }
 
+// Red's pour on a pile that it claimed at noon.
+fn poured_since_noon(ended: Moment) -> State { :poured(Pour { rig: "red", ended, since: noon }) }
+
 test "a claim ends in a hole, a pour or untouched ground" {
   expect by_red(claimed("red"), :bored) == bored("red")
-  expect by_red(claimed("red"), :poured(none)) == poured("red", evening)
-  expect by_red(bored("red"), :poured(noon + 1h)) == poured("red", noon + 1h)
+  expect by_red(claimed("red"), :poured(none)) == poured_since_noon(evening)
+  expect by_red(bored("red"), :poured(noon + 1h)) == poured_since_noon(noon + 1h)
   expect by_red(claimed("red"), :untouched) == :planned
 }
 
@@ -41,13 +44,13 @@ test "another rig's claim can only be taken over by a hole, which keeps its star
 test "a pour ends between its claim and now" {
   expect by_red(bored("red"), :poured(evening + 1us)) fails :ends_in_future
   expect by_red(bored("red"), :poured(noon - 1us)) fails Refusal.ends_before_start(_)
-  expect by_red(bored("red"), :poured(noon)) == poured("red", noon)
+  expect by_red(bored("red"), :poured(noon)) == poured_since_noon(noon)
 }
 
 test "saying that the work had no claim doesn't let a pour end before its start" {
   state = each(claimed("red"), bored("red"))
   expect without_claim(state, :poured(noon - each(1us, 1h))) fails Refusal.ends_before_start(_)
-  expect without_claim(state, :poured(noon)) == poured("red", noon)
+  expect without_claim(state, :poured(noon)) == poured_since_noon(noon)
 }
 
 test "a clock that has been set back can't date a pour before its claim" {
@@ -60,6 +63,12 @@ test "a pour's end can only be corrected to a later one" {
   expect by_red(state, :poured(noon + 2h)) == poured("red", noon + 2h)
   expect by_red(state, :poured(noon)) fails :shortens_wait
   expect without_claim(state, :poured(noon)) fails :shortens_wait
+}
+
+test "a pour keeps its start when it's repeated or given a later end" {
+  state = poured_since_noon(noon + 1h)
+  expect by_red(state, :poured(none)) == state
+  expect by_red(state, :poured(noon + 2h)) == poured_since_noon(noon + 2h)
 }
 
 test "work without a claim is recorded only if the crew says that's what it was" {
