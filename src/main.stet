@@ -8,7 +8,7 @@ import system
 import ./claims { Wish }
 import ./piles { Name, Pile }
 import ./plan { NoSuchPile, Plan, RepeatedName }
-import ./reports { Report }
+import ./reports { Finding, Report }
 import ./revision { Objections, Proposal }
 import ./sheets { BadSheet }
 import ./site { Busy, Damaged, Refused, Site, is_recorded, is_saved_and_clear }
@@ -85,6 +85,7 @@ data Bored {
 data Poured {
   rig: Name,        // who is reporting
   ended: Moment?,   // when the pour ended, if that wasn't just now
+  correct: Bool,    // replace the recorded end with --ended, even if that's earlier
   unclaimed: Bool,  // the work was done without a claim
 }
 
@@ -226,8 +227,14 @@ fn run(options: Options) -> Answer {
     :claim(pile, request) => claim_pile(options.open_site(), pile, request)
     :bored(pile, Bored { rig, unclaimed }) =>
       record(options.open_site(), pile, Report { rig, finding: :bored, is_unclaimed: unclaimed })
-    :poured(pile, Poured { rig, ended, unclaimed }) => {
-      report = Report { rig, finding: :poured(ended), is_unclaimed: unclaimed }
+    :poured(pile, Poured { rig, ended, correct, unclaimed }) => {
+      finding: Finding = if correct {
+        :corrected(ended else fail BadInput { message: "--correct needs the time, with --ended" })
+      } else {
+        :poured(ended)
+      }
+
+      report = Report { rig, finding, is_unclaimed: unclaimed }
       record(options.open_site(), pile, report)
     }
     :untouched(pile, Untouched { rig }) =>
@@ -257,6 +264,8 @@ fn main() -> u8 {
     after cli.read<Options>(_, _, _, _, _) returned options {
       match options.command {
         :bored(pile, news) => is_recorded(pile, Report { rig: news.rig, finding: :bored })
+        :poured(pile, news) if news.correct => news.ended is some(time)
+          and is_recorded(pile, Report { rig: news.rig, finding: :corrected(time) })
         :poured(pile, news) =>
           is_recorded(pile, Report { rig: news.rig, finding: :poured(news.ended) })
         :untouched(pile, news) => is_recorded(pile, Report { rig: news.rig, finding: :untouched })

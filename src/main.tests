@@ -390,7 +390,7 @@ test "a pour with an impossible end is refused, and changes nothing" with scenar
     run_all(["poured B --rig red --ended 2027-01-15T13:00:00Z"])
     recorded = run_command("site status")
     expect run_command("{pour} 2027-01-15T12:59:59Z --unclaimed") == refuses([
-      "not recorded: B is poured by red, ended 2027-01-15T13:00:00Z. A pour's end can only be corrected to a later time",
+      "not recorded: B is poured by red, ended 2027-01-15T13:00:00Z. An earlier end needs --correct",
     ])
 
     expect run_command("site status") == recorded
@@ -420,7 +420,7 @@ test "a hole that had no claim can be poured from the start that the status show
   })
 }
 
-test "a corrected pour warns of a claim that it now reaches" with scenarios {
+test "a later end warns of a claim that it now reaches" with scenarios {
   with_site(() => {
     run_all(["poured B --rig red --unclaimed --ended 2027-01-14T12:00:00Z", "claim A --rig blue"])
     expect run_command("site poured B --rig red --ended 2027-01-15T09:00:00Z").stdout.lines() == [
@@ -1505,5 +1505,117 @@ test "any revision, and all the work after it, matches the model" (
 
       if expected.listed.has(report.pile) { send(edit expected, report) }
     }
+  })
+}
+
+test "a pour that was recorded too late is put right, on an older site" with scenarios {
+  with_sheets(() => {
+    w1 = `{"name": "W1", "center": {"x": 0, "y": 0}}`
+    w2 = `{"name": "W2", "center": {"x": 4, "y": 0}}`
+    w3 = `{"name": "W3", "center": {"x": 0, "y": 7}}`
+    rows = `[{"until_hours": 12, "distance": 8}, {"until_hours": 87600, "distance": 5}]`
+    positions = [
+      (w1, `{"is": "bored", "rig": "red", "since": "2026-03-01T08:00:00Z"}`),
+      (w2, `{"is": "planned"}`),
+      (w3, `{"is": "poured", "rig": "blue", "ended": "2026-03-01T06:00:00Z"}`),
+    ].map(((pile, state)) => "\{\"pile\": {pile}, \"state\": {state}}")
+
+    write_file(
+      "site/plan.json",
+      "\{\"spacing\": \{\"rows\": {rows}}, \"piles\": [{w1}, {w2}, {w3}]}",
+    )
+    write_file("site/squares/0_0.json", "\{\"positions\": [{positions.join(", ")}]}")
+    write_file("site/locks/0_0", "")
+
+    late = "W1 is poured by red, ended 2026-03-02T07:00:00Z"
+    right = "W1 is poured by red, ended 2026-03-01T17:00:00Z"
+    warning = "warning: W3 is poured by blue, ended 2026-03-01T06:00:00Z, and was too near W1 while one was fresh. Tell the engineer"
+    expect run_command("site poured W1 --rig red --ended 2026-03-02T07:00:00Z")
+      == says("recorded: {late}")
+    expect run_command("site poured W1 --rig red --ended 2026-03-01T17:00:00Z")
+      == refuses(["not recorded: {late}. An earlier end needs --correct"])
+    expect run_command("site poured W1 --rig blue --ended 2026-03-01T17:00:00Z --correct")
+      == refuses(["not recorded: {late}. Only that rig can report on it"])
+    expect run_command("site poured W1 --rig red --ended 2026-03-01T18:00:00+01:00 --correct")
+      == says_lines([
+        "corrected: {right}",
+        "  it was recorded as ending 2026-03-02T07:00:00Z",
+        warning,
+      ])
+    expect run_command("site claim W2 --rig blue") == refuses([
+      "no claim: the earliest known opening is W2 at 2036-02-27T17:00:00Z",
+      "  W1 is in the way until 2036-02-27T17:00:00Z: poured by red, ended 2026-03-01T17:00:00Z",
+    ])
+
+    expect run_command("site poured W1 --rig red --ended 2026-03-01T17:00:00Z --correct")
+      == says_lines([
+        "recorded: {right}",
+        "  that end was recorded before. If the pour ended later, give the time with --ended",
+        warning,
+      ])
+
+    expect run_command(
+      "site poured W2 --rig red --ended 2026-03-01T17:00:00Z --correct --unclaimed"
+    ) == refuses(["not recorded: W2 is planned. It has no pour to correct"])
+    expect run_command("site poured W1 --rig red --correct")
+      == complains(2, "--correct needs the time, with --ended")
+  })
+}
+
+test "a pour that an older version recorded can be corrected" with scenarios {
+  with_saved_site(`{"is": "poured", "rig": "red", "ended": "2027-01-15T07:00:00Z"}`, () => {
+    expect run_command("site poured W1 --rig red --ended 2027-01-13T12:00:00Z --correct")
+      == says_lines([
+        "corrected: W1 is poured by red, ended 2027-01-13T12:00:00Z",
+        "  it was recorded as ending 2027-01-15T07:00:00Z",
+      ])
+
+    run_all(["claim W2 --rig blue"])
+  })
+}
+
+// B was claimed at noon and poured at five, but it's recorded as ending at seven the next morning.
+fn with_late_pour(scene: fn()) {
+  with_site(() => {
+    run_all(["claim B --rig red", "bored B --rig red"])
+    set_clock(noon + 19h)
+    run_all(["poured B --rig red --ended 2027-01-16T07:00:00Z"])
+    scene()
+  })
+}
+
+const correct_command = "site poured B --rig red --correct --ended 2027-01-15T17:00:00Z"
+
+test "a correction opens the ground at once, and one to a later end warns the crew there"
+    with scenarios {
+  with_late_pour(() => {
+    expect run_command("site claim A --rig blue").exit_code == 1
+    expect run_command(correct_command).exit_code == 0
+    expect status_lines("poured by red")[0].ends_with("keep 3 m clear until 2027-01-17T17:00:00Z")
+    run_all(["claim A --rig blue"])
+    expect run_command("site poured B --rig red --correct --ended 2027-01-15T20:00:00Z")
+      == says_lines([
+        "corrected: B is poured by red, ended 2027-01-15T20:00:00Z",
+        "  it was recorded as ending 2027-01-15T17:00:00Z",
+        "warning: A is claimed by blue, and is too near B. Tell that crew",
+      ])
+  })
+}
+
+test "a mistyped year in a correction can't harden a new pile, even after a revision"
+    with scenarios {
+  with_late_pour(() => {
+    write_file("spacing.csv", "until_hours,distance_m\n48,9\n")
+    if each(false, true) { run_all(["revise --spacing spacing.csv"]) }
+    recorded = run_command("site status")
+    pour = "site poured B --rig red --correct {each("", "--unclaimed")} --ended"
+    refusal = "not recorded: B is poured by red, ended 2027-01-16T07:00:00Z"
+    expect run_command("{pour} 2026-01-15T17:00:00Z") == refuses([
+      "{refusal}. The pour would end before its work began at 2027-01-15T12:00:00Z. Check the time",
+    ])
+
+    expect run_command("{pour} 2028-01-15T17:00:00Z")
+      == refuses(["{refusal}. A pour can't be reported before it has ended"])
+    expect run_command("site status") == recorded
   })
 }

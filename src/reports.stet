@@ -3,7 +3,8 @@ import ./piles { Name, Pour, State, Work }
 
 pub type Finding =
   | bored
-  | poured(ended: Moment?)  // With no time, the pour has just ended.
+  | poured(ended: Moment?)    // With no time, the pour has just ended.
+  | corrected(ended: Moment)  // The pour ended then, and not when it's recorded as ending.
   | untouched
 
 // `is_unclaimed` says that the work was done without a claim. Such work has to be recorded to be
@@ -18,10 +19,11 @@ pub type Refusal =
   | ends_in_future
   | ends_before_start(since: Moment)
   | shortens_wait
+  | no_pour
 
 // Whether a pile may go from one state to the other by any command at all. Work keeps its start,
 // and its pour ends no earlier, so a wrong date can't make its concrete older than the work. A hole
-// or a pour also keeps its rig.
+// or a pour also keeps its rig. Which command may move an end earlier is claimed in main.stet.
 pub spec fn keeps_ground_safe(was: State, next: State) -> Bool {
   match was {
     :planned => true
@@ -32,10 +34,10 @@ pub spec fn keeps_ground_safe(was: State, next: State) -> Bool {
       :poured(pour) =>
         pour.since == work.since and pour.ended >= work.since and pour.rig == work.rig
     }
-    :poured(pour) => next is :poured(later)
-      and later.ended >= pour.ended
-      and later.rig == pour.rig
-      and later.since == pour.since
+    :poured(pour) => next is :poured(changed)
+      and changed.rig == pour.rig
+      and changed.since == pour.since
+      and if changed != pour and pour.since is some(since) { changed.ended >= since }
   }
 }
 
@@ -52,6 +54,11 @@ pub spec fn is_as_reported(was: State, next: State, report: Report, now: Moment)
       } else {
         if was is :poured(_) { next == was } else { pour.ended == now }
       }
+    :corrected(time) => was is :poured(_)
+      and next is :poured(pour)
+      and pour.rig == report.rig
+      and pour.ended == time
+      and time <= now
   }
 }
 
@@ -76,14 +83,17 @@ pub fn apply(state: State, report: Report, now: Moment) -> State {
     match report.finding {
       :bored => succeeds
       :poured(ended) => if work.since <= (ended else now) <= now { succeeds }
+      :corrected(_) => fails
       :untouched => succeeds == (state is :claimed(_))
     }
   }
 
   // Work without a claim can always be recorded, so that others are kept away from it.
-  claim if state is :planned and report.is_unclaimed {
+  claim if state is :planned and report.is_unclaimed and report.finding is not :corrected(_) {
     fails == (report.finding is :poured(some(ended)) and ended > now)
   }
+
+  if report.finding is :corrected(_) and state is not :poured(_) { fail Refusal.no_pour }
 
   if state.rig() is some(rig) and rig != report.rig {
     if state is not :claimed(_) or report.finding is :untouched { fail Refusal.other_rig }
@@ -104,22 +114,20 @@ pub fn apply(state: State, report: Report, now: Moment) -> State {
       :claimed(work) | :bored(work) => :bored(Work { rig: report.rig, since: work.since })
       :poured(_) => fail Refusal.goes_backward
     }
-    :poured(ended) =>
-      :poured(Pour { rig: report.rig, ended: pour_end(state, ended, now), since: state.since() })
+    :poured(ended) => after_pour(state, report, ended, now)
+    :corrected(ended) => after_pour(state, report, ended, now)
   }
 }
 
-fn pour_end(state: State, stated: Moment?, now: Moment) -> Moment {
-  if stated is none and state is :poured(pour) { return pour.ended }
+fn after_pour(state: State, report: Report, stated: Moment?, now: Moment) -> State {
+  if stated is none and state is :poured(_) { return state }
   ended = stated else now
   if ended > now { fail Refusal.ends_in_future }
-  match state {
-    :planned => {}
-    :claimed(work) | :bored(work) => if ended < work.since {
-      fail Refusal.ends_before_start(work.since)
-    }
-    :poured(pour) => if ended < pour.ended { fail Refusal.shortens_wait }
+  if state is :poured(pour) {
+    if ended == pour.ended { return state }
+    if ended < pour.ended and report.finding is not :corrected(_) { fail Refusal.shortens_wait }
   }
 
-  ended
+  if state.since() is some(since) and ended < since { fail Refusal.ends_before_start(since) }
+  :poured(Pour { rig: report.rig, ended, since: state.since() })
 }

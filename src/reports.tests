@@ -58,7 +58,7 @@ test "a clock that has been set back can't date a pour before its claim" {
   expect apply(bored("red"), report, noon - 24h) fails Refusal.ends_before_start(_)
 }
 
-test "a pour's end can only be corrected to a later one" {
+test "a report that isn't a correction can only move a pour's end later" {
   state = poured("red", noon + 1h)
   expect by_red(state, :poured(noon + 2h)) == poured("red", noon + 2h)
   expect by_red(state, :poured(noon)) fails :shortens_wait
@@ -69,6 +69,41 @@ test "a pour keeps its start when it's repeated or given a later end" {
   state = poured_since_noon(noon + 1h)
   expect by_red(state, :poured(none)) == state
   expect by_red(state, :poured(noon + 2h)) == poured_since_noon(noon + 2h)
+}
+
+fn correct(state: State, ended: Moment) -> State {
+  report = Report { rig: "red", finding: :corrected(ended), is_unclaimed: each(false, true) }
+  apply(state, report, evening)
+}
+
+test "a correction gives a pour any end between its start and now" {
+  state = poured_since_noon(noon + 1h)
+  ended = each(noon, noon + 1h - 1us, noon + 1h, noon + 2h, evening)
+  expect correct(state, ended) == poured_since_noon(ended)
+}
+
+test "a correction can't end a pour before its start, or in the future" {
+  state = poured_since_noon(noon + 1h)
+  expect correct(state, noon - 1us) fails Refusal.ends_before_start(_)
+  expect correct(state, evening + 1us) fails :ends_in_future
+}
+
+test "a pour with no start can be corrected to any past end" {
+  expect correct(poured("red", noon), noon - 9999h) == poured("red", noon - 9999h)
+}
+
+test "an end that was edited to before the start can be repeated, or put right" {
+  state = poured_since_noon(noon - 2h)
+  expect correct(state, noon - 2h) == state
+  expect correct(state, noon - each(1h, 3h)) fails Refusal.ends_before_start(_)
+  expect correct(state, noon) == poured_since_noon(noon)
+}
+
+test "only a pour can be corrected, and only by its rig, whatever the time" {
+  ended = each(noon, evening + 1h)
+  state = each(State.planned, claimed("red"), claimed("blue"), bored("red"), bored("blue"))
+  expect correct(state, ended) fails :no_pour
+  expect correct(poured("blue", noon), ended) fails :other_rig
 }
 
 test "work without a claim is recorded only if the crew says that's what it was" {

@@ -473,7 +473,8 @@ pub data Refused { position: Position, reason: Refusal }
 pub data Receipt {
   position: Position,
   is_repeat: Bool,
-  taken_from: Name?,  // the other rig whose claim this hole has ended
+  taken_from: Name?,      // the other rig whose claim this hole has ended
+  replaced_end: Moment?,  // what was recorded before a correction changed it
   in_the_way: List<Obstacle>,
   endangered: List<Position>,
   clashing_pours: List<Position>,  // which this pour may have harmed, or been harmed by
@@ -533,10 +534,15 @@ pub fn Area.record(take self, report: Report) -> Receipt {
 
   @save(state)
   position = Position { pile: @position.pile, state }
+  is_repeat = state == @position.state
   Receipt {
     position,
-    is_repeat: state == @position.state,
+    is_repeat,
     taken_from: if @position.state.rig() != report.rig { @position.state.rig() } else { none },
+    replaced_end: match (report.finding, @position.state) {
+      (:corrected(_), :poured(was)) if not is_repeat => was.ended
+      else => none
+    },
     in_the_way: if state.is_active() { @obstacles() } else { [] },
     endangered: @neighbors.filter(other => {
       other.state.is_active()

@@ -124,7 +124,12 @@ fn crew_warning(work: Position, too_near: Name) -> Text {
 
 pub fn receipt_text(receipt: Receipt) -> Text {
   name = receipt.position.pile.name
-  var text = "recorded: {position_text(receipt.position)}\n"
+  verb = if receipt.replaced_end is none { "recorded" } else { "corrected" }
+  var text = "{verb}: {position_text(receipt.position)}\n"
+  if receipt.replaced_end is some(ended) {
+    text.add("  it was recorded as ending {time_text(ended)}\n")
+  }
+
   if receipt.taken_from is some(rig) {
     text.add("warning: {rig} had claimed {name}, and no longer holds it. Tell that crew\n")
   }
@@ -158,7 +163,8 @@ pub fn refusal_text(refused: Refused) -> Text {
     :ends_in_future => "A pour can't be reported before it has ended"
     :ends_before_start(since) =>
       "The pour would end before its work began at {time_text(since)}. Check the time"
-    :shortens_wait => "A pour's end can only be corrected to a later time"
+    :shortens_wait => "An earlier end needs --correct"
+    :no_pour => "It has no pour to correct"
   }
 
   "not recorded: {position_text(refused.position)}. {reason}\n"
