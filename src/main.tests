@@ -1015,18 +1015,33 @@ fn send(edit expected: Model, report: AnyReport) {
   words = match news {
     :bored => "bored P{pile} {flag}"
     :poured(hours_ago) => "poured P{pile} --ended {hour_text(expected.hour - hours_ago)} {flag}"
+    :corrected(hours_ago) =>
+      "poured P{pile} --ended {hour_text(expected.hour - hours_ago)} --correct {flag}"
     :untouched => "untouched P{pile}"
   }
 
   set_clock(noon + 1h * expected.hour)
   reply = run_command("site {words} --rig {rig.name}")
   losers = Rig.all.filter(other => other != rig and expected.held_by(other.name) == pile)
+  old_end = expected.end(pile)
   if not expected.report(rig.name, pile, news, is_unclaimed) {
-    expect reply.exit_code == 1 and reply.stdout.starts_with("not recorded: P{pile} ")
+    expect reply.exit_code == 1
+    expect reply.stdout.starts_with("not recorded: {expected.describe(pile)}. ")
+    expect reply.stdout.ends_with("It has no pour to correct\n")
+      == (news is :corrected(_) and old_end is none)
     return
   }
 
-  expect reply.exit_code == 0 and reply.stdout.starts_with("recorded: P{pile} ")
+  expect reply.exit_code == 0
+  if news is :corrected(_) and old_end is some(hour) and old_end != expected.end(pile) {
+    expect reply.stdout.lines()[..2]
+      == ["corrected: {expected.describe(pile)}", "  it was recorded as ending {hour_text(hour)}"]
+  } else {
+    expect reply.stdout.starts_with("recorded: P{pile} ")
+  }
+
+  expect reply.stdout.contains("that end was recorded before")
+    == (old_end is not none and old_end == expected.end(pile))
   expect listed_piles(reply.stdout) == model.names(expected.threats(pile))
   warned = reply.stdout.lines().filter(line => line.ends_with("Tell that crew"))
   for at, loser in losers {
@@ -1066,7 +1081,7 @@ test "any report, its warnings and the status match the model" (
   })
 }
 
-// Each pile is poured, and then has its end repeated or corrected.
+// Each pile is poured, and then has its end reported again.
 test "a pour warns of exactly the pours that the model does" (
   spots: [Spot; 12],
   ends: [model.HoursAgo; 24],
@@ -1076,6 +1091,33 @@ test "a pour warns of exactly the pours that the model does" (
       pile = turn % 12
       rig = Rig.all[pile % 3]
       send(edit expected, AnyReport { rig, pile, news: :poured(hours_ago), is_unclaimed: true })
+    }
+  })
+}
+
+// Random reports seldom meet a pour of their own rig, so here red pours eight piles first.
+test "corrections, and the claims between them, match the model" (
+  spots: [Spot; 12],
+  were_bored: [Bool; 8],
+  turns: [(Few, model.HoursAgo, Step); 12],
+) with scenarios {
+  with_model(spots, (edit expected) => {
+    for pile in 0..8 {
+      if were_bored[pile] {
+        send(edit expected, AnyReport { rig: :red, pile, news: :bored, is_unclaimed: true })
+      }
+    }
+
+    expected.hour += 3
+    for pile in 0..8 {
+      send(edit expected, AnyReport { rig: :red, pile, news: :poured(0), is_unclaimed: true })
+    }
+
+    for (pile, hours_ago, step) in turns {
+      news = News.corrected(hours_ago)
+      send(edit expected, AnyReport { rig: :red, pile, news, is_unclaimed: false })
+      play(edit expected, step)
+      expect_status(expected)
     }
   })
 }

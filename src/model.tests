@@ -126,10 +126,14 @@ pub fn Model.claim_near(edit self, rig: Str, near: Int, within: Int) -> Expected
 
 pub fn Model.bore(edit self, pile: Int, rig: Str) { @stages[pile] = :bored(rig) }
 pub fn Model.pour(edit self, pile: Int, rig: Str) { @stages[pile] = :poured(rig, @hour) }
-pub fn Model.release(edit self, pile: Int) { @stages[pile] = :planned }
+
+pub fn Model.release(edit self, pile: Int) {
+  @stages[pile] = :planned
+  _ = @began.swap_remove(pile)
+}
 
 pub type HoursAgo = Int where -1 <= it <= 5
-pub type News = bored | poured(HoursAgo) | untouched
+pub type News = bored | poured(HoursAgo) | corrected(HoursAgo) | untouched
 
 // Returns whether the report is accepted. It may be about any pile, and from any rig.
 pub fn Model.report(edit self, rig: Str, pile: Int, news: News, is_unclaimed: Bool) -> Bool {
@@ -157,9 +161,19 @@ pub fn Model.report(edit self, rig: Str, pile: Int, news: News, is_unclaimed: Bo
       if @is_open(pile) and ended < @began[pile] { return false }
       @stages[pile] = :poured(rig, ended)
     }
+    :corrected(hours_ago) => {
+      ended = @hour - hours_ago
+      if stage is not :poured(_, _) or ended > @hour { return false }
+      if @began.get(pile) is some(start) and ended < start { return false }
+      @stages[pile] = :poured(rig, ended)
+    }
   }
 
   true
+}
+
+pub fn Model.end(self, pile: Int) -> Int? {
+  if @stages[pile] is :poured(_, hour) { hour } else { none }
 }
 
 fn Model.is_open(self, pile: Int) -> Bool { @stages[pile] is :claimed(_) | :bored(_) }
@@ -240,7 +254,7 @@ pub fn Model.edited(self, edits: [(Int, Edit)], spacing: Table?) -> Model {
 
 fn by_name(piles: [Int]) -> List<Int> { piles.sorted_by(pile => "P{pile}") }
 
-fn Model.describe(self, pile: Int) -> Text {
+pub fn Model.describe(self, pile: Int) -> Text {
   match @stages[pile] {
     :planned => "P{pile} is planned"
     :claimed(rig) => "P{pile} is claimed by {rig}"
