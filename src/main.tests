@@ -1661,3 +1661,38 @@ test "a mistyped year in a correction can't harden a new pile, even after a revi
     expect run_command("site status") == recorded
   })
 }
+
+test "whatever fails, a correction is recorded whole or not at all" with scenarios {
+  with_late_pour(() => check_all_or_nothing(correct_command, reads: ["site status"]))
+}
+
+test "a correction and any other command act as if one came after the other" with scenarios {
+  other = each(
+    "site claim A --rig blue",
+    "site poured A --rig blue --unclaimed --ended 2027-01-16T06:00:00Z",
+    "site poured D --rig blue --unclaimed --ended 2027-01-16T06:00:00Z",
+    "site poured B --rig red --ended 2027-01-15T20:00:00Z",
+    "site poured B --rig red --ended 2027-01-15T16:00:00Z --correct",
+    "site revise --spacing wider.csv",
+  )
+
+  with_late_pour(() => {
+    write_file("wider.csv", "until_hours,distance_m\n48,9\n")
+    if each(false, true) {
+      check_together(correct_command, other)
+    } else {
+      check_together(other, correct_command)
+    }
+  })
+}
+
+test "a power cut can't undo a killed correction once its ground has been claimed" with scenarios {
+  seed = each(0..6)
+  with_late_pour(() => {
+    kill_before_sync(correct_command, "site/squares/0_0.json")
+    run_all(["claim D --rig blue"])
+    cut_power(seed)
+    expect status_lines("claimed by blue").size == 1
+    expect status_lines("TOO NEAR").is_empty()
+  })
+}
