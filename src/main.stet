@@ -41,6 +41,20 @@ claim before site.Area.save(area, state) {
   }
 }
 
+// A pour's end only ever moves earlier by `poured --correct`, for that pile, from the rig that
+// poured it and to the time that was typed.
+claim before site.Area.save(area, state) {
+  if area.position.state is :poured(was) and state is :poured(next) and next.ended < was.ended {
+    any cli.read<Options>(_, _, _, _, _) returned options {
+      options.command is :poured(pile, news)
+        and news.correct
+        and pile == area.position.pile.name
+        and news.rig == was.rig
+        and news.ended == next.ended
+    }
+  }
+}
+
 // Lets drilling crews claim piles, and keeps them clear of each other and of fresh concrete.
 data Options {
   site: cli.File,

@@ -62,6 +62,15 @@ pub spec fn is_as_reported(was: State, next: State, report: Report, now: Moment)
   }
 }
 
+// No run of reports, whoever sends them, makes concrete older than the work on its pile. This is
+// the step from one report to the next.
+pub proof fn concrete_is_never_older_than_its_work(was: State, next: State, start: Moment) {
+  require was.since() == start and keeps_ground_safe(was, next) and next is not :planned
+  require if was is :poured(pour) { pour.ended >= start }
+  claim next.since() == start
+  claim if next is :poured(pour) { pour.ended >= start }
+}
+
 // A report that's sent again changes nothing, so a crew can repeat one whose answer it never saw.
 pub fn apply(state: State, report: Report, now: Moment) -> State {
   claim if succeeds {
@@ -91,6 +100,15 @@ pub fn apply(state: State, report: Report, now: Moment) -> State {
   // Work without a claim can always be recorded, so that others are kept away from it.
   claim if state is :planned and report.is_unclaimed and report.finding is not :corrected(_) {
     fails == (report.finding is :poured(some(ended)) and ended > now)
+  }
+
+  // A rig can give its own pour any end from its start until now, and can correct nothing else.
+  claim if report.finding is :corrected(ended) {
+    succeeds
+      == (state is :poured(pour)
+        and pour.rig == report.rig
+        and ended <= now
+        and (ended == pour.ended or (pour.since else ended) <= ended))
   }
 
   if report.finding is :corrected(_) and state is not :poured(_) { fail Refusal.no_pour }

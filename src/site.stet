@@ -497,6 +497,12 @@ pub fn Area.record(take self, report: Report) -> Receipt {
     }
   }
 
+  claim before Area.save(area, state) {
+    if area.position.state is :poured(was) and state is :poured(next) and next.ended < was.ended {
+      report.finding == :corrected(next.ended) and report.rig == was.rig
+    }
+  }
+
   // Whoever has claimed the pile, only a failed save keeps a new hole off the record.
   claim if fails and report.finding is :bored and report.is_unclaimed {
     if old @position.state is :planned | :claimed(_) { Area.save failed }
