@@ -104,6 +104,25 @@ test "a mistake in a sheet makes no site" with scenarios {
   })
 }
 
+test "ditto marks in a column of notes are refused, and drop no row" with scenarios {
+  (file, sheet) = each(
+    ("spacing.csv", "until_hours,distance_m,note\n12,8,soft clay\n48,6,\"\n168,5,\"\n"),
+    ("piles.csv", "name,x,y,note\nW1,0,0,soft clay\nW2,4,0,\"\nW3,8,0,\"\n"),
+  )
+
+  with_site(() => {
+    write_file(file, sheet)
+    before = site_files()
+    reason = "the row that begins on line 3 has a line break in a field. Keep each row on one line, and use no quote as a ditto mark"
+    for command in ["other init", "site revise --relax"] {
+      expect run_command("{command} --piles piles.csv --spacing spacing.csv")
+        == complains(2, "{file}: {reason}")
+    }
+
+    expect site_files() == before
+  })
+}
+
 test "whatever fails, a site is set up whole or not at all" with scenarios {
   with_sheets(() => check_all_or_nothing(init_command, reads: ["site status"]))
 }
