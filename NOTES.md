@@ -40,6 +40,7 @@
 17. An older copy of the program that's started after a revision never answers by the old design.
 18. A pour's end only moves earlier by `--correct`, from the rig that poured it.
 19. A correction leaves the pile poured by the same rig, and changes no other pile's record.
+20. Every row in the engineer's files is used, or the file is refused.
 
 ## Other rules
 - Distances are between centers. An engineer who means the clear ground between two piles has to add
@@ -58,6 +59,8 @@
   was cut short. Nothing that it saves is lost.
 - Only two claims can be too near for a revision. A hole or a pour that's too near gets a warning.
 - Lengths have up to six decimal places and hours up to two. More are refused, and never rounded.
+- A line break in a field is a CR or an LF, in the header too, and is reported before any other
+  mistake in that file. A blank line, or one with only commas, isn't a row.
 - A table's hours have to rise from row to row, and its distances can't.
 - Names are case-sensitive. Two piles can't share a name, but they can share a place. `init` refuses
   a pile whose name begins or ends with an invisible character, such as a no-break space.

@@ -21,7 +21,23 @@ PileLine is csv.Csv
 data SpacingLine { until_hours: Hours, distance_m: Distance }
 SpacingLine is csv.Csv
 
+// Whether the row that begins on this line has a line break in a field. Any other mistake is left
+// for the reader of the whole file to find.
+fn has_line_break(line: Str) -> Bool {
+  rows = csv.rows(line, ',') catch e { return e.kind is :unclosed_quote }
+  rows.any(row => row.any(field => field.has('\r')))
+}
+
 fn read_lines<T: csv.Csv + Owned>(text: Str) -> List<T> {
+  // CSV lets a quoted field run over several lines, so two stray quotes would hide the rows
+  // between.
+  if text.lines().find_where(has_line_break) is some(at) {
+    advice = "Keep each row on one line, and use no quote as a ditto mark"
+    fail BadSheet {
+      reason: "the row that begins on line {at + 1} has a line break in a field. {advice}",
+    }
+  }
+
   lines = csv.decode<T>(text, ',', csv.RecordOptions { trim_cells: true }) catch e {
     fail BadSheet { reason: "{e}" }
   }

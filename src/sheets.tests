@@ -21,7 +21,8 @@ test "a pile list with a mistake is refused" {
   expect piles_problem("name,x,y\nA,1000000000.1,0\n").contains("line 2")
   expect piles_problem("name,x,y\nA,0.0000001,0\n").contains("line 2")
   expect piles_problem("name,x,y\n,0,0\n").contains("blank")
-  expect piles_problem("name,x,y\n\"A\nB\",0,0\n").contains("control characters")
+  expect piles_problem("name,x,y\n\"A\nB\",0,0\n").contains("line 2 has a line break")
+  expect piles_problem("name,x,y\nA\u{1b}B,0,0\n").contains("control characters")
 }
 
 test "a pile's name can't begin or end with something that nobody sees" {
