@@ -1715,3 +1715,23 @@ test "a power cut can't undo a killed correction once its ground has been claime
     expect status_lines("TOO NEAR").is_empty()
   })
 }
+
+const opens_ground =
+  "The time given would open the ground at once. Check the date, or add --hardened"
+
+test "a mistyped day can't harden a pile that was claimed days before it was bored" with scenarios {
+  with_saved_site(`{"is": "claimed", "rig": "red", "since": "2027-01-11T08:00:00Z"}`, () => {
+    run_all(["bored W1 --rig red"])
+    expect run_command("site poured W1 --rig red --ended 2027-01-12T11:00:00Z")
+      == refuses(["not recorded: W1 is bored by red. {opens_ground}"])
+    expect run_command("site claim W2 --rig blue").stdout.contains("W1 is in the way until it's")
+  })
+}
+
+test "a correction to the wrong year can't harden a pour that has no start" with scenarios {
+  with_saved_site(`{"is": "poured", "rig": "red", "ended": "2027-01-15T07:00:00Z"}`, () => {
+    expect run_command("site poured W1 --rig red --ended 2007-01-15T07:00:00Z --correct")
+      == refuses(["not recorded: W1 is poured by red, ended 2027-01-15T07:00:00Z. {opens_ground}"])
+    expect run_command("site claim W2 --rig blue").stdout.contains("W1 is in the way until 2027")
+  })
+}
