@@ -14,6 +14,7 @@ import ./sheets { BadSheet }
 import ./site { Busy, Damaged, Refused, Site, is_recorded, is_saved_and_clear }
 import ./survey { Reach }
 import ./wording
+import ./zones { loses_its_zone }
 
 // Once the site is made, a pile's state is only written by the function whose callers have to prove
 // the rules, or by a revision.
@@ -51,6 +52,17 @@ claim before site.Area.save(area, state) {
         and pile == area.position.pile.name
         and news.rig == was.rig
         and news.ended == next.ended
+    }
+  }
+}
+
+// No save takes away all of a pile's zone by a time that was typed, unless the crew also typed
+// --hardened. The only other ways are to give up a claim, or to have just ended the pour.
+claim before site.Area.save(area, state) {
+  if loses_its_zone(area.spacing, area.position, state, area.now) {
+    any cli.read<Options>(_, _, _, _, _) returned options {
+      options.command is :untouched(_, _)
+        or (options.command is :poured(_, news) and (news.hardened or news.ended is none))
     }
   }
 }
@@ -100,6 +112,7 @@ data Poured {
   rig: Name,        // who is reporting
   ended: Moment?,   // when the pour ended, if that wasn't just now
   correct: Bool,    // replace the recorded end with --ended, even if that's earlier
+  hardened: Bool,   // --ended is meant to be so long ago that the pile's zone has gone
   unclaimed: Bool,  // the work was done without a claim
 }
 
@@ -241,7 +254,7 @@ fn run(options: Options) -> Answer {
     :claim(pile, request) => claim_pile(options.open_site(), pile, request)
     :bored(pile, Bored { rig, unclaimed }) =>
       record(options.open_site(), pile, Report { rig, finding: :bored, is_unclaimed: unclaimed })
-    :poured(pile, Poured { rig, ended, correct, unclaimed }) => {
+    :poured(pile, Poured { rig, ended, correct, unclaimed, .. }) => {
       finding: Finding = if correct {
         :corrected(ended else fail BadInput { message: "--correct needs the time, with --ended" })
       } else {

@@ -15,6 +15,13 @@ pub spec fn forbids(spacing: Spacing, source: Position, point: Point, now: Momen
   }
 }
 
+// Whether a pile keeps rigs off some ground now, and would keep them off none in its next state.
+// Every zone has the pile's own center in it.
+pub spec fn loses_its_zone(spacing: Spacing, was: Position, next: State, now: Moment) -> Bool {
+  forbids(spacing, was, was.pile.center, now)
+    and not forbids(spacing, Position { pile: was.pile, state: next }, was.pile.center, now)
+}
+
 // Sums of times are clamped here, in about the year 20,000.
 const end_of_time = Moment.from_seconds(576_460_752_303)
 
