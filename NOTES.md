@@ -1,10 +1,7 @@
 # Notes
 
 ## Open questions
-- Should `--correct` be able to date a pour before its work began? The ticket lets any past time
-  replace the end, but rule 9 forbids that, and a mistyped year would open the ground around fresh
-  concrete. So it's refused. A pour that an older version recorded has lost its start, so there any
-  past time is believed.
+None.
 
 ## Rules that must always hold
 1. Two claims are never closer than the engineer's spacing, even if they lie in different map
@@ -41,6 +38,7 @@
 18. A pour's end only moves earlier by `--correct`, from the rig that poured it.
 19. A correction leaves the pile poured by the same rig, and changes no other pile's record.
 20. Every row in the engineer's files is used, or the file is refused.
+21. No `--ended` leaves a pile that had a zone with none, unless `--hardened` is given.
 
 ## Other rules
 - Distances are between centers. An engineer who means the clear ground between two piles has to add
@@ -82,6 +80,9 @@
 - `--correct` needs `--ended`, and ignores `--unclaimed`. It's refused for the first of these that
   applies: the pile isn't poured, it's another rig's, the time is in the future, or it's before the
   start. A pour that was reported straight onto a planned pile has no start.
+- The want of `--hardened` is the last reason to refuse a pour or a correction. If the table has
+  only a row of 0 hours, every `--ended` on a claim or a hole needs it, and a pour with no time
+  doesn't.
 - A correction to the recorded end is answered as a repeated pour. Ends are compared exactly but
   printed rounded up, so a correction of under a second may show the same time twice. The end that
   was replaced is printed once, and isn't kept.

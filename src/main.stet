@@ -254,14 +254,14 @@ fn run(options: Options) -> Answer {
     :claim(pile, request) => claim_pile(options.open_site(), pile, request)
     :bored(pile, Bored { rig, unclaimed }) =>
       record(options.open_site(), pile, Report { rig, finding: :bored, is_unclaimed: unclaimed })
-    :poured(pile, Poured { rig, ended, correct, unclaimed, .. }) => {
+    :poured(pile, Poured { rig, ended, correct, hardened, unclaimed }) => {
       finding: Finding = if correct {
         :corrected(ended else fail BadInput { message: "--correct needs the time, with --ended" })
       } else {
         :poured(ended)
       }
 
-      report = Report { rig, finding, is_unclaimed: unclaimed }
+      report = Report { rig, finding, is_unclaimed: unclaimed, is_hardened: hardened }
       record(options.open_site(), pile, report)
     }
     :untouched(pile, Untouched { rig }) =>

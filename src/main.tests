@@ -350,7 +350,9 @@ test "a hole on another rig's claim is recorded, and that rig can't free it" wit
     expect run_command("site claim W2 --rig red").stdout.contains("W1 is in the way until it's")
 
     // The hole has kept the claim's start.
-    expect run_command("site poured W1 --rig blue --ended 2026-03-01T08:00:00Z")
+    pour = "site poured W1 --rig blue --ended 2026-03-01T08:00:00Z"
+    expect run_command(pour) == refuses(["not recorded: W1 is bored by blue. {opens_ground}"])
+    expect run_command("{pour} --hardened")
       == says("recorded: W1 is poured by blue, ended 2026-03-01T08:00:00Z")
   })
 }
@@ -1026,10 +1028,10 @@ test "every answer matches a simple model" (spots: [Spot; 12], steps: List<Step>
 }
 
 // A report that follows no plan: it may be a mistake, a correction or work without a claim.
-data AnyReport { rig: Rig, pile: Few, news: News, is_unclaimed: Bool }
+data AnyReport { rig: Rig, pile: Few, news: News, is_unclaimed: Bool, is_hardened: Bool = false }
 
 fn send(edit expected: Model, report: AnyReport) {
-  AnyReport { rig, pile, news, is_unclaimed } = report
+  AnyReport { rig, pile, news, is_unclaimed, is_hardened } = report
   flag = if is_unclaimed { "--unclaimed" } else { "" }
   words = match news {
     :bored => "bored P{pile} {flag}"
@@ -1040,17 +1042,26 @@ fn send(edit expected: Model, report: AnyReport) {
   }
 
   set_clock(noon + 1h * expected.hour)
-  reply = run_command("site {words} --rig {rig.name}")
+  has_time = news is :poured(_) | :corrected(_)
+  hardened = if has_time and is_hardened { "--hardened" } else { "" }
+  reply = run_command("site {words} --rig {rig.name} {hardened}")
   losers = Rig.all.filter(other => other != rig and expected.held_by(other.name) == pile)
   old_end = expected.end(pile)
-  if not expected.report(rig.name, pile, news, is_unclaimed) {
-    expect reply.exit_code == 1
+  var next = copy expected
+  if not next.report(rig.name, pile, news, is_unclaimed) {
+    expect reply.exit_code == 1 and not reply.stdout.contains(opens_ground)
     expect reply.stdout.starts_with("not recorded: {expected.describe(pile)}. ")
     expect reply.stdout.ends_with("It has no pour to correct\n")
       == (news is :corrected(_) and old_end is none)
     return
   }
 
+  if has_time and not is_hardened and expected.has_zone(pile) and not next.has_zone(pile) {
+    expect reply == refuses(["not recorded: {expected.describe(pile)}. {opens_ground}"])
+    return
+  }
+
+  expected = next
   expect reply.exit_code == 0
   if news is :corrected(_) and old_end is some(hour) and old_end != expected.end(pile) {
     expect reply.stdout.lines()[..2]
@@ -1118,7 +1129,7 @@ test "a pour warns of exactly the pours that the model does" (
 test "corrections, and the claims between them, match the model" (
   spots: [Spot; 12],
   were_bored: [Bool; 8],
-  turns: [(Few, model.HoursAgo, Step); 12],
+  turns: [(Few, model.HoursAgo, Bool, Step); 12],
 ) with scenarios {
   with_model(spots, (edit expected) => {
     for pile in 0..8 {
@@ -1132,9 +1143,9 @@ test "corrections, and the claims between them, match the model" (
       send(edit expected, AnyReport { rig: :red, pile, news: :poured(0), is_unclaimed: true })
     }
 
-    for (pile, hours_ago, step) in turns {
+    for (pile, hours_ago, is_hardened, step) in turns {
       news = News.corrected(hours_ago)
-      send(edit expected, AnyReport { rig: :red, pile, news, is_unclaimed: false })
+      send(edit expected, AnyReport { rig: :red, pile, news, is_unclaimed: false, is_hardened })
       play(edit expected, step)
       expect_status(expected)
     }
@@ -1625,7 +1636,7 @@ test "a pour that was recorded too late is put right, on an older site" with sce
 
 test "a pour that an older version recorded can be corrected" with scenarios {
   with_saved_site(`{"is": "poured", "rig": "red", "ended": "2027-01-15T07:00:00Z"}`, () => {
-    expect run_command("site poured W1 --rig red --ended 2027-01-13T12:00:00Z --correct")
+    expect run_command("site poured W1 --rig red --ended 2027-01-13T12:00:00Z --correct --hardened")
       == says_lines([
         "corrected: W1 is poured by red, ended 2027-01-13T12:00:00Z",
         "  it was recorded as ending 2027-01-15T07:00:00Z",
@@ -1733,5 +1744,18 @@ test "a correction to the wrong year can't harden a pour that has no start" with
     expect run_command("site poured W1 --rig red --ended 2007-01-15T07:00:00Z --correct")
       == refuses(["not recorded: W1 is poured by red, ended 2027-01-15T07:00:00Z. {opens_ground}"])
     expect run_command("site claim W2 --rig blue").stdout.contains("W1 is in the way until 2027")
+  })
+}
+
+test "--hardened lets a pour be recorded days late, but not before its start" with scenarios {
+  with_saved_site(`{"is": "bored", "rig": "red", "since": "2026-03-01T08:00:00Z"}`, () => {
+    expect run_command("site poured W1 --rig red --ended 2026-03-01T07:59:59Z --hardened")
+      == refuses([
+        "not recorded: W1 is bored by red. The pour would end before its work began at 2026-03-01T08:00:00Z. Check the time",
+      ])
+
+    expect run_command("site poured W1 --rig red --ended 2026-03-01T08:00:00Z --hardened")
+      == says("recorded: W1 is poured by red, ended 2026-03-01T08:00:00Z")
+    run_all(["claim W2 --rig blue"])
   })
 }

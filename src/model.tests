@@ -172,6 +172,10 @@ pub fn Model.report(edit self, rig: Str, pile: Int, news: News, is_unclaimed: Bo
   true
 }
 
+pub fn Model.has_zone(self, pile: Int) -> Bool {
+  @stages[pile] is not :planned and @remark(pile) != "hardened"
+}
+
 pub fn Model.end(self, pile: Int) -> Int? {
   if @stages[pile] is :poured(_, hour) { hour } else { none }
 }

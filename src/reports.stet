@@ -1,5 +1,7 @@
 // What a crew may report about a pile, and the state that follows.
 import ./piles { Name, Pour, State, Work }
+import ./spacing { Spacing }
+import ./zones { has_zone }
 
 pub type Finding =
   | bored
@@ -8,8 +10,14 @@ pub type Finding =
   | untouched
 
 // `is_unclaimed` says that the work was done without a claim. Such work has to be recorded to be
-// protected, but the crew has to say so, since a wrong name looks the same.
-pub data Report { rig: Name, finding: Finding, is_unclaimed: Bool = false }
+// protected, but the crew has to say so, since a wrong name looks the same. So does a wrong date
+// and a pour that has hardened since, which is what `is_hardened` says.
+pub data Report {
+  rig: Name,
+  finding: Finding,
+  is_unclaimed: Bool = false,
+  is_hardened: Bool = false,
+}
 
 pub type Refusal =
   | not_claimed
@@ -20,6 +28,7 @@ pub type Refusal =
   | ends_before_start(since: Moment)
   | shortens_wait
   | no_pour
+  | opens_ground
 
 // Whether a pile may go from one state to the other by any command at all. Work keeps its start,
 // and its pour ends no earlier, so a wrong date can't make its concrete older than the work. A hole
@@ -71,8 +80,17 @@ pub proof fn concrete_is_never_older_than_its_work(was: State, next: State, star
   claim if next is :poured(pour) { pour.ended >= start }
 }
 
+// Whether the report gives a time that would leave a pile that has a zone with none, and doesn't
+// say that this is meant.
+spec fn needs_hardened(state: State, report: Report, spacing: Spacing, now: Moment) -> Bool {
+  report.finding is :poured(some(ended)) | :corrected(ended)
+    and not report.is_hardened
+    and has_zone(spacing, state, now)
+    and every row in spacing.rows { now - ended >= row.wait() }
+}
+
 // A report that's sent again changes nothing, so a crew can repeat one whose answer it never saw.
-pub fn apply(state: State, report: Report, now: Moment) -> State {
+pub fn apply(state: State, report: Report, spacing: Spacing, now: Moment) -> State {
   claim if succeeds {
     keeps_ground_safe(state, result) and result is not :claimed(_)
   }
@@ -84,6 +102,8 @@ pub fn apply(state: State, report: Report, now: Moment) -> State {
   claim if succeeds { (result is :planned) == (report.finding is :untouched) }
   claim if succeeds { is_as_reported(state, result, report, now) }
 
+  claim if needs_hardened(state, report, spacing, now) { fails }
+
   // A wrong name can't leave the real pour unrecorded, unless the crew says that it had no claim.
   claim if succeeds and result is :poured(_) and state is :planned { report.is_unclaimed }
 
@@ -91,7 +111,9 @@ pub fn apply(state: State, report: Report, now: Moment) -> State {
   claim if state is :claimed(work) | :bored(work) and work.rig == report.rig {
     match report.finding {
       :bored => succeeds
-      :poured(ended) => if work.since <= (ended else now) <= now { succeeds }
+      :poured(ended) => if work.since <= (ended else now) <= now {
+        fails == needs_hardened(state, report, spacing, now)
+      }
       :corrected(_) => fails
       :untouched => succeeds == (state is :claimed(_))
     }
@@ -108,7 +130,8 @@ pub fn apply(state: State, report: Report, now: Moment) -> State {
       == (state is :poured(pour)
         and pour.rig == report.rig
         and ended <= now
-        and (ended == pour.ended or (pour.since else ended) <= ended))
+        and (ended == pour.ended or (pour.since else ended) <= ended)
+        and not needs_hardened(state, report, spacing, now))
   }
 
   if report.finding is :corrected(_) and state is not :poured(_) { fail Refusal.no_pour }
@@ -132,12 +155,18 @@ pub fn apply(state: State, report: Report, now: Moment) -> State {
       :claimed(work) | :bored(work) => :bored(Work { rig: report.rig, since: work.since })
       :poured(_) => fail Refusal.goes_backward
     }
-    :poured(ended) => after_pour(state, report, ended, now)
-    :corrected(ended) => after_pour(state, report, ended, now)
+    :poured(ended) => after_pour(state, report, ended, spacing, now)
+    :corrected(ended) => after_pour(state, report, ended, spacing, now)
   }
 }
 
-fn after_pour(state: State, report: Report, stated: Moment?, now: Moment) -> State {
+fn after_pour(
+  state: State,
+  report: Report,
+  stated: Moment?,
+  spacing: Spacing,
+  now: Moment,
+) -> State {
   if stated is none and state is :poured(_) { return state }
   ended = stated else now
   if ended > now { fail Refusal.ends_in_future }
@@ -147,5 +176,8 @@ fn after_pour(state: State, report: Report, stated: Moment?, now: Moment) -> Sta
   }
 
   if state.since() is some(since) and ended < since { fail Refusal.ends_before_start(since) }
-  :poured(Pour { rig: report.rig, ended, since: state.since() })
+  next = State.poured(Pour { rig: report.rig, ended, since: state.since() })
+  opens_ground = has_zone(spacing, state, now) and not has_zone(spacing, next, now)
+  if opens_ground and stated is not none and not report.is_hardened { fail Refusal.opens_ground }
+  next
 }

@@ -1,13 +1,18 @@
 import ./samples { bored, claimed, noon, poured }
+import ./spacing { Row }
 
 const evening = noon + 6h
 
+const usual = Spacing {
+  rows: [Row { until_hours: 12, distance: 8 }, Row { until_hours: 48, distance: 3 }],
+}
+
 fn by_red(state: State, finding: Finding) -> State {
-  apply(state, Report { rig: "red", finding }, evening)
+  apply(state, Report { rig: "red", finding }, usual, evening)
 }
 
 fn without_claim(state: State, finding: Finding) -> State {
-  apply(state, Report { rig: "red", finding, is_unclaimed: true }, evening)
+  apply(state, Report { rig: "red", finding, is_unclaimed: true }, usual, evening)
 }
 
 // Red's pour on a pile that it claimed at noon.
@@ -55,7 +60,7 @@ test "saying that the work had no claim doesn't let a pour end before its start"
 
 test "a clock that has been set back can't date a pour before its claim" {
   report = Report { rig: "red", finding: :poured(none), is_unclaimed: each(false, true) }
-  expect apply(bored("red"), report, noon - 24h) fails Refusal.ends_before_start(_)
+  expect apply(bored("red"), report, usual, noon - 24h) fails Refusal.ends_before_start(_)
 }
 
 test "a report that isn't a correction can only move a pour's end later" {
@@ -73,7 +78,7 @@ test "a pour keeps its start when it's repeated or given a later end" {
 
 fn correct(state: State, ended: Moment) -> State {
   report = Report { rig: "red", finding: :corrected(ended), is_unclaimed: each(false, true) }
-  apply(state, report, evening)
+  apply(state, report, usual, evening)
 }
 
 test "a correction gives a pour any end between its start and now" {
@@ -88,8 +93,62 @@ test "a correction can't end a pour before its start, or in the future" {
   expect correct(state, evening + 1us) fails :ends_in_future
 }
 
-test "a pour with no start can be corrected to any past end" {
-  expect correct(poured("red", noon), noon - 9999h) == poured("red", noon - 9999h)
+test "a pour with no start can be corrected to any past end, if it's said to have hardened" {
+  report = Report { rig: "red", finding: :corrected(noon - 9999h), is_hardened: true }
+  expect apply(poured("red", noon), report, usual, evening) == poured("red", noon - 9999h)
+}
+
+test "a time that leaves a pile no zone needs --hardened, from exactly the table's last hour" {
+  (state, finding) = each(
+    (claimed("red"), Finding.poured(noon)),
+    (bored("red"), Finding.poured(noon)),
+    (poured("red", noon + 1us), Finding.corrected(noon)),
+    (poured_since_noon(noon + 40h), Finding.corrected(noon)),
+  )
+
+  report = Report { rig: "red", finding, is_unclaimed: each(false, true) }
+  next = apply(state, report, usual, noon + 48h - 1us)
+  expect apply(state, report, usual, noon + 48h) fails :opens_ground
+  expect apply(state, Report { ..report, is_hardened: true }, usual, noon + 48h) == next
+}
+
+test "a pile that has no zone to lose needs no --hardened" {
+  long_ago = noon - 99h
+  expect by_red(poured("red", long_ago), :poured(long_ago + 1h)) == poured("red", long_ago + 1h)
+  expect correct(poured("red", long_ago), long_ago - 1h) == poured("red", long_ago - 1h)
+}
+
+test "where only active work has a zone, any time needs --hardened, and a pour with none doesn't" {
+  active_only = Spacing { rows: [Row { until_hours: 0, distance: 8 }] }
+  report = Report { rig: "red", finding: :poured(none) }
+  expect apply(bored("red"), report, active_only, evening) == poured_since_noon(evening)
+  expect apply(
+    bored("red"),
+    Report { ..report, finding: :poured(evening) },
+    active_only,
+    evening,
+  ) fails :opens_ground
+}
+
+test "every other refusal comes first, and --hardened does nothing else" {
+  now = noon + 100h
+  ended = each(noon - 1h, noon, now - 1h, now + 1h)
+  owner: Name = each("red", "blue")
+  state = each(State.planned, claimed(owner), bored(owner), poured(owner, now - 2h))
+  finding = each(Finding.poured(ended), Finding.corrected(ended), Finding.poured(none))
+  report = Report { rig: "red", finding, is_unclaimed: each(false, true) }
+  with_flag = apply(state, Report { ..report, is_hardened: true }, usual, now) catch reason {
+    expect reason != :opens_ground
+    _ = apply(state, report, usual, now) catch same {
+      expect same == reason
+      return
+    }
+
+    panic("--hardened caused a refusal")
+  }
+
+  without = apply(state, report, usual, now) catch :opens_ground { return }
+  expect without == with_flag
 }
 
 test "an end that was edited to before the start can be repeated, or put right" {
@@ -116,6 +175,6 @@ test "a report that's repeated later changes nothing" {
   state = each(State.planned, claimed("red"), claimed("blue"), bored("red"), poured("red", noon))
   finding = each(Finding.untouched, Finding.bored, Finding.poured(none), Finding.poured(noon + 1h))
   report = Report { rig: "red", finding, is_unclaimed: each(false, true) }
-  once = apply(state, report, evening) catch _ { return }
-  expect apply(once, report, evening + 1h) == once
+  once = apply(state, report, usual, evening) catch _ { return }
+  expect apply(once, report, usual, evening + 1h) == once
 }

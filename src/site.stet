@@ -534,7 +534,7 @@ pub fn Area.record(take self, report: Report) -> Receipt {
       == (old @neighbors).filter(other => break_a_row(old @spacing, result.position, other))
   }
 
-  state = reports.apply(@position.state, report, @now) catch reason {
+  state = reports.apply(@position.state, report, @spacing, @now) catch reason {
     fail Refused { position: @position, reason }
   }
 

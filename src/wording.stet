@@ -165,6 +165,8 @@ pub fn refusal_text(refused: Refused) -> Text {
       "The pour would end before its work began at {time_text(since)}. Check the time"
     :shortens_wait => "An earlier end needs --correct"
     :no_pour => "It has no pour to correct"
+    :opens_ground =>
+      "The time given would open the ground at once. Check the date, or add --hardened"
   }
 
   "not recorded: {position_text(refused.position)}. {reason}\n"

@@ -1,6 +1,6 @@
 // The exclusion zones around active work and fresh concrete.
 import ./map { Distance, Point, are_closer }
-import ./piles { Position, State }
+import ./piles { Pile, Position, State }
 import ./spacing { Spacing }
 
 // The engineer's rule, straight from the table: whether `source` forbids drilling at `point`.
@@ -191,6 +191,18 @@ pub fn zone(spacing: Spacing, source: Position, now: Moment) -> Zone? {
       row = try spacing.row_at(now - pour.ended)
       Zone { radius: row.distance, until: pour.ended + row.wait() }
     }
+  }
+}
+
+pub fn has_zone(spacing: Spacing, state: State, now: Moment) -> Bool {
+  claim every pile: Pile {
+    result == forbids(spacing, Position { pile, state }, pile.center, now)
+  }
+
+  match state {
+    :planned => false
+    :claimed(_) | :bored(_) => true
+    :poured(pour) => spacing.row_at(now - pour.ended) is not none
   }
 }
 

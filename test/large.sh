@@ -27,7 +27,7 @@ test "$(grep -c ' clear$' out)" = 19985
 test "$(grep -c '^warning: P19500 is poured by red, .* Tell the engineer$' out)" = 1
 
 # Once it's known to have ended long ago, it no longer breaks the table.
-"$PROGRAM" site poured P18000 --rig blue --ended 2020-01-01T00:00:00Z --correct > out
+"$PROGRAM" site poured P18000 --rig blue --ended 2020-01-01T00:00:00Z --correct --hardened > out
 grep -q '^corrected: P18000 is poured by blue, ended 2020-01-01T00:00:00Z$' out
 test "$(wc -l < out)" = 2
 "$PROGRAM" site poured P18000 --rig blue --ended "$(date -u +%FT%TZ)" --correct > out
