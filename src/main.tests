@@ -1759,3 +1759,36 @@ test "--hardened lets a pour be recorded days late, but not before its start" wi
     run_all(["claim W2 --rig blue"])
   })
 }
+
+test "a revision that adds a pile on top of a finished one says so" with scenarios {
+  with_saved_site(`{"is": "poured", "rig": "red", "ended": "2026-03-01T08:00:00Z"}`, () => {
+    write_file("piles.csv", "name,x,y\nW1,0,0\nW2,4,0\nW1a,0,0\n")
+    expect run_command("site revise --piles piles.csv") == says_lines([
+      "revised: 3 piles",
+      "  added W1a at x 0 m, y 0 m",
+      "warning: these piles share a place: W1, W1a",
+    ])
+  })
+}
+
+test "init points out each shared place, and a revision those that it adds to" with scenarios {
+  with_sheets(() => {
+    write_file("piles.csv", "name,x,y\nW2,4,0\nW1a,0.0,0\nW1,0,0\nW3,0,0.001\n")
+    expect run_command(init_command) == says_lines([
+      "set up 4 piles in 1 map square",
+      "warning: these piles share a place: W1, W1a",
+    ])
+
+    write_file("new.csv", "name,x,y\nW2a,4,0\nW2,4,0\nW1a,0,0\nW1,0,0\nW3,4,0\n")
+    news: List<Text> = [
+      "  added W2a at x 4 m, y 0 m",
+      "  moved W3 to x 4 m, y 0 m",
+      "warning: these piles share a place: W2, W2a, W3",
+    ]
+
+    revise = "site revise --piles new.csv"
+    expect run_command("{revise} --dry-run") == says_lines(["would be revised: 5 piles"] + news)
+    expect run_command(revise) == says_lines(["revised: 5 piles"] + news)
+    expect run_command(revise) == says("revised: 5 piles")
+  })
+}
