@@ -1007,7 +1007,10 @@ fn with_model(spots: [Spot], scene: fn(edit Model)) {
     var expected = Model(spots)
     write_file("piles.csv", expected.pile_sheet())
     write_file("spacing.csv", expected.spacing_sheet())
-    expect run_command(init_command).exit_code == 0
+    reply = run_command(init_command)
+    expect reply.exit_code == 0
+    expect reply.stdout.lines()[1..].join("\n")
+      == expected.place_warnings(expected.listed).join("\n")
     scene(edit expected)
   })
 }
@@ -1574,6 +1577,36 @@ test "any revision, and all the work after it, matches the model" (
       } else {
         play(edit expected, step)
       }
+
+      if expected.listed.has(report.pile) { send(edit expected, report) }
+    }
+  })
+}
+
+type Corner = Int where 0 <= it <= 5
+
+fn Corner.spot(self) -> Spot { Spot { x: self % 3 * 7 - 7, y: self / 3 } }
+
+// Random piles seldom meet, so here twelve have only six places, and some are at work.
+test "the warnings of shared places match the model" (
+  corners: [Corner; 12],
+  turns: [(Few, Corner, Few, Corner?, Bool, AnyReport); 6],
+) with scenarios {
+  with_model(corners.map(corner => corner.spot()), (edit expected) => {
+    for (pile, to, other, other_to, is_dry_run, report) in turns {
+      second = if other_to is some(corner) {
+        model.Edit.put(corner.spot())
+      } else {
+        model.Edit.remove
+      }
+
+      edits: [(Few, model.Edit); 2] = [(pile, :put(to.spot())), (other, second)]
+      try_revision(edit expected, AnyRevision {
+        edits,
+        spacing: none,
+        may_relax: false,
+        is_dry_run,
+      })
 
       if expected.listed.has(report.pile) { send(edit expected, report) }
     }

@@ -295,6 +295,19 @@ pub fn Model.refusals(self, next: Model, may_relax: Bool) -> List<Text> {
   reasons.map(reason => "not revised: {reason}")
 }
 
+// A warning for each place that one of these piles shares with any other.
+pub fn Model.place_warnings(self, placed: [Int]) -> List<Text> {
+  var lines = List<Text>()
+  for pile in by_name(@listed) {
+    here = @piles_where(other => @spots[other] == @spots[pile])
+    if here.size > 1 and here.any(other => placed.has(other)) {
+      lines.push_unique("warning: these piles share a place: {names(here).join(", ")}")
+    }
+  }
+
+  lines
+}
+
 // The lines below the count, in the answer to a revision that isn't refused.
 pub fn Model.news(self, next: Model) -> List<Text> {
   var lines = List<Text>()
@@ -315,5 +328,6 @@ pub fn Model.news(self, next: Model) -> List<Text> {
     }
   }
 
-  lines
+  placed = next.piles_where(pile => not @listed.has(pile) or next.spots[pile] != @spots[pile])
+  lines + next.place_warnings(placed)
 }
