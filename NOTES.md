@@ -39,6 +39,8 @@ None.
 19. A correction leaves the pile poured by the same rig, and changes no other pile's record.
 20. Every row in the engineer's files is used, or the file is refused.
 21. No `--ended` leaves a pile that had a zone with none, unless `--hardened` is given.
+22. `init` warns of every place that piles share, and a revision of every one to which it adds or
+    moves a pile.
 
 ## Other rules
 - Distances are between centers. An engineer who means the clear ground between two piles has to add
@@ -60,8 +62,10 @@ None.
 - A line break in a field is a CR or an LF, in the header too, and is reported before any other
   mistake in that file. A blank line, or one with only commas, isn't a row.
 - A table's hours have to rise from row to row, and its distances can't.
-- Names are case-sensitive. Two piles can't share a name, but they can share a place. `init` refuses
-  a pile whose name begins or ends with an invisible character, such as a no-break space.
+- Names are case-sensitive. Two piles can't share a name. `init` refuses a pile whose name begins or
+  ends with an invisible character, such as a no-break space.
+- The warnings of shared places come after all others, in order of their first names. Names sort by
+  their bytes, so W10 comes before W2.
 - A pile "blocks" each planned pile within the table's widest distance, even one that's blocked
   already. Ties go to the nearest pile, and then to the first in the engineer's list.
 - A pile that's waiting for active work has no known opening. If every nearby pile is, the crew is

@@ -161,7 +161,8 @@ fn init(folder: Path, options: Init) -> Answer {
   new_plan = Plan(plan.Design { spacing, piles }) catch _ { panic("the names were checked") }
   site.create(folder, new_plan)
   squares = new_plan.squares.size.with_noun("map square", "map squares")
-  Answer { outcome: :done, text: "set up {piles.size.with_noun("pile", "piles")} in {squares}\n" }
+  headline = "set up {piles.size.with_noun("pile", "piles")} in {squares}\n"
+  Answer { outcome: :done, text: headline + wording.shared_places_text(new_plan.shared_places()) }
 }
 
 fn revise(folder: Path, patience: Duration, options: Revise) -> Answer {

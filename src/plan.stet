@@ -80,3 +80,8 @@ pub fn Plan.pile(self, name: Name) -> Pile {
 }
 
 pub fn Plan.names(self) -> Set<Name> { Set.of(@piles.map(pile => pile.name)) }
+
+// The piles of each place that has more than one.
+pub fn Plan.shared_places(self) -> List<List<Pile>> {
+  @piles.group_by(pile => pile.center).values().filter(here => here.size > 1)
+}

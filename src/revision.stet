@@ -148,6 +148,7 @@ pub data Summary {
   changes: List<(Pile, Change)>,  // with its new center, unless it was removed
   is_table_changed: Bool,
   exposures: List<Exposure>,
+  shared_places: List<List<Pile>>,  // those to which it adds or moves a pile
 }
 
 pub fn summary(was: Plan, revised: Survey) -> Summary {
@@ -158,6 +159,7 @@ pub fn summary(was: Plan, revised: Survey) -> Summary {
     revised.ground(each.work.pile).is_blocked_by(each.in_the_way, revised.now)
   }
 
+  old_piles = Set.of(was.piles)
   Summary {
     pile_count: revised.plan.piles.size,
     changes: changes(was, revised.plan),
@@ -165,6 +167,8 @@ pub fn summary(was: Plan, revised: Survey) -> Summary {
     exposures: revised.positions()
       .filter(position => position.state.is_active())
       .map(work => Exposure { work, in_the_way: revised.obstacles(work.pile) }),
+    shared_places: revised.plan.shared_places()
+      .filter(here => here.any(pile => not old_piles.has(pile))),
   }
 }
 

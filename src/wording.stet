@@ -190,6 +190,14 @@ pub fn objections_text(objections: Objections) -> Text {
   reasons.map(reason => "not revised: {reason}\n").join("")
 }
 
+pub fn shared_places_text(places: [List<Pile>]) -> Text {
+  places
+    .map(here => here.map(pile => pile.name).sorted())
+    .sorted()
+    .map(sharers => "warning: these piles share a place: {sharers.join(", ")}\n")
+    .join("")
+}
+
 pub fn summary_text(summary: Summary, is_dry_run: Bool) -> Text {
   verb = if is_dry_run { "would be revised" } else { "revised" }
   var text = "{verb}: {summary.pile_count.with_noun("pile", "piles")}\n"
@@ -208,5 +216,5 @@ pub fn summary_text(summary: Summary, is_dry_run: Bool) -> Text {
     }
   }
 
-  text
+  text + shared_places_text(summary.shared_places)
 }
