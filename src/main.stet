@@ -5,6 +5,7 @@ import cli
 import error
 import io
 import system
+import ./access { LostAccess }
 import ./claims { Wish }
 import ./piles { Name, Pile }
 import ./plan { NoSuchPile, Plan, RepeatedName }
@@ -26,6 +27,7 @@ claim never uses files except [
   site.Site.sync_names,
   site.Area.save,
   site.Site.rename_squares,
+  site.Site.sharing,
   site.Site.save_design,
   site.remove_squares_before,
 ]
@@ -319,6 +321,7 @@ fn main() -> u8 {
       NoSuchPile(pile) => complain(:bad_input, "there's no pile named {pile.name}")
       Busy(busy) => complain(:busy, "another command is holding {busy.lock}, so try again")
       Damaged(damage) => complain(:site_failed, "{damage.file} is damaged: {damage.reason}")
+      LostAccess(lost) => complain(:site_failed, wording.lost_access_text(lost))
       io.Error(e) => complain(:site_failed, e.unquoted())
       error.Error(e) => complain(:site_failed, "can't make {options.site.text()}: {e}")
     }

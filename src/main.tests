@@ -1,4 +1,5 @@
 // These tests run the real main on a simulated machine.
+import file_details
 import io
 import json { Json }
 import sim
@@ -1374,6 +1375,56 @@ test "a revision doesn't need to open another rig's lock" with scenarios {
     write_file("site/locks/rig-private", "")
     main_host().edit_disk(disk => { disk.denied = ["site/locks/rig-private"] })
     expect run_command(revise_command).exit_code == 0
+  })
+}
+
+// Gives the site to another account, and has later commands run under umask 077.
+fn give_site_away() {
+  main_host().run_function(() => {
+    for path in site_paths() {
+      file_details.chown(path, 2001, 3000)
+      file_details.chmod(path, if io.stat(path)?.kind == :folder { 0o2770 } else { 0o660 })
+    }
+  })
+
+  main_host().edit_disk(disk => { disk.default_umask = 0o077 })
+}
+
+// A draft that a kill has left behind is no part of the site.
+fn site_paths() -> List<Path> {
+  var paths: List<Path> = ["site"]
+  for entry in io.walk("site", _ => true) { paths.push(entry.path) }
+  paths.filter(path => not path.display().contains("/draft-"))
+}
+
+fn expect_site_still_shared() {
+  main_host().run_function(() => {
+    for path in site_paths() {
+      found = file_details.metadata(path, follow: false) else panic("it was listed")
+      mode = if found.kind is :folder { 0o2770 } else { 0o660 }
+      name = path.display()
+      expect (name, found.user, found.group, found.mode) == (name, 2001, 3000, mode)
+    }
+  })
+}
+
+test "wherever a revision is killed, a second try leaves an older site shared as it was"
+    with scenarios {
+  limit = 460
+  operation = each(1..=limit)
+  with_revision_ahead(() => {
+    for name in ["design", "queue"] { remove_file("site/locks/{name}") }
+    give_site_away()
+    (_, killed) = sim.pause_at_file_operation(
+      operation,
+      1h,
+      () => run_command(revise_command),
+      caller => sim.kill(caller),
+    )
+
+    if operation == limit { expect killed is none }  // So no operation was left out.
+    expect run_command(revise_command).exit_code == 0
+    expect_site_still_shared()
   })
 }
 

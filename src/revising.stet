@@ -4,7 +4,6 @@
 // nobody reads until plan.json names it. Saving that one file is the whole change.
 part of site
 
-import file_details
 import ./revision { Proposal, Summary, is_harmless }
 
 // Fails with the Objections if it's refused.
@@ -13,7 +12,7 @@ pub fn revise(folder: Path, patience: Duration, proposal: Proposal) -> Summary {
 
   // What's saved is the design that was asked for, with all the work that was last read and no
   // other.
-  claim before Site.save_design(_, _, revised) {
+  claim before Site.save_design(_, _, revised, _) {
     last Site.survey returned seen
       and revised.plan.piles == (proposal.piles else seen.plan.piles)
       and revised.plan.spacing == (proposal.spacing else seen.plan.spacing)
@@ -43,25 +42,25 @@ pub fn revise(folder: Path, patience: Duration, proposal: Proposal) -> Summary {
 
   var site = Site.read(folder, patience, lock_design(folder, patience, is_shared: false))
   next = Plan(proposal.design(site.plan)) catch _ { panic("the names were checked") }
-  will_save = not proposal.is_dry_run and next.design() != site.plan.design()
+  is_changed = next.design() != site.plan.design()
+  will_save = is_changed and not proposal.is_dry_run
+  var seen = site.review(next, proposal.may_relax)
+  sharing: Sharing? = if is_changed { site.sharing() } else { none }
 
   // An older copy of the program knows nothing of the design's lock, and may be running now. It
   // can't begin a save once the squares have another name, and the second review waits for any that
   // it has begun. The first keeps a revision that won't go through from disturbing it.
-  is_first = will_save and site.revision is none
-  if is_first {
-    _ = site.review(next, proposal.may_relax)
+  if will_save and site.revision is none {
     site.rename_squares(0)
-  }
-
-  seen = site.review(next, proposal.may_relax) catch e {
-    if is_first { site.rename_squares(none) }
-    fail e
+    seen = site.review(next, proposal.may_relax) catch e {
+      site.rename_squares(none)
+      fail e
+    }
   }
 
   revised = seen.carried_to(next)
   number = (site.revision else 0) + if will_save { 1 } else { 0 }
-  if will_save { site.save_design(number, revised) }
+  if will_save and sharing is some(kept) { site.save_design(number, revised, kept) }
   if not proposal.is_dry_run { remove_squares_before(folder, number) }
   revision.summary(site.plan, revised)
 }
@@ -88,76 +87,107 @@ fn Site.rename_squares(edit self, revision: Size?) {
   @revision = revision
 }
 
-fn Site.save_design(self, revision: Size, revised: Survey) {
+// Who may use each kind of thing that a revision makes.
+data Sharing { folder: Access, square: Access, plan: Access }
+
+// Fails with LostAccess if this account can't make files that are shared as the site's are.
+fn Site.sharing(self) -> Sharing {
+  plan_access = Access.of_files(@folder, [plan_path(@folder)])
+  squares = @plan.squares.map((square, _) => @square_path(square))
+  sharing = Sharing {
+    folder: Access.of_folder(@folder, @squares_folder()),
+    square: if squares.is_empty() { plan_access } else { Access.of_files(@folder, squares) },
+    plan: plan_access,
+  }
+
+  // Only the kernel can say what else this account may do, so that's tried before anything changes.
+  if not [sharing.folder, sharing.square, sharing.plan].all(each => each.is_own()) {
+    with_draft(@folder, trial => {
+      sharing.folder.make_folder(trial)
+      _ = sharing.square.make_file("{trial}/square", like: none)
+      _ = sharing.plan.make_file("{trial}/plan", like: none)
+    })
+  }
+
+  sharing
+}
+
+fn Site.save_design(self, revision: Size, revised: Survey, sharing: Sharing) {
   proved require revision > (@revision else 0)
 
   // The plan is saved last, and names the folder that has just been written.
-  claim if succeeds { io.save(durable: true) returned _ }
-  claim before io.save(path, contents, _) {
-    path == plan_path(@folder)
+  claim if succeeds { io.rename(durable: true) returned _ }
+  claim before io.rename(from, to, _) {
+    to == plan_path(@folder)
       and Site.write_squares(to: squares_folder(@folder, revision)) returned _
-      and json.means_as_saved(contents, PlanFile {
-        revision,
-        spacing: revised.plan.spacing,
-        piles: revised.plan.piles,
-      })
+      and any io.File.add(file, contents) returned _ {
+        file.name == from.display() and json.means_as_saved(contents, PlanFile {
+          revision,
+          spacing: revised.plan.spacing,
+          piles: revised.plan.piles,
+        })
+      }
   }
 
   squares = squares_folder(@folder, revision)
-  @write_squares(squares, revised) catch e {
+  draft: Path = "{squares}/plan.json"
+  Design { spacing, piles } = revised.plan.design()
+  {
+    _ = io.open_to_write(plan_path(@folder), create: false)  // A rename wouldn't ask if it may.
+    @write_squares(squares, revised, sharing)
+
+    // A plain save would take the plan from its owner, who may not be in its group.
+    file = sharing.plan.make_file(draft, like: plan_path(@folder))
+    file.add(file_text(PlanFile { revision, spacing, piles }))
+    file.close()
+  } catch e {
     io.remove_tree(squares, durable: false) catch _ {}  // Crews may need the room on the disk.
     fail e
   }
 
-  Design { spacing, piles } = revised.plan.design()
-  io.save(plan_path(@folder), file_text(PlanFile { revision, spacing, piles }))
+  io.rename(draft, plan_path(@folder))
 }
 
-// What's new gets the permissions of what it replaces, so that the engineer's umask can't shut the
-// crews out.
-fn Site.write_squares(self, to: Path, revised: Survey) {
+fn Site.write_squares(self, to: Path, revised: Survey, sharing: Sharing) {
   claim if succeeds {
     every square, listed in revised.squares {
-      any write_square(path, positions, _) returned _ {
+      any write_square(path, positions, _, _) returned _ {
         path == square_path(to, square) and positions == listed
       }
     }
   }
 
   claim if succeeds {
-    after write_square(_, _, _) returned _ {
+    after write_square(_, _, _, _) returned _ {
       any io.sync_tree(path) returned _ { path == to }
     }
   }
 
   sample = @plan.squares.keys().first().map(square => @square_path(square))
   io.remove_tree(to, durable: false)  // A revision that was cut short may have left it.
-  io.make_folders(to)
-  if file_details.metadata(@squares_folder(), follow: true) is some(was) {
-    file_details.chmod(to, was.mode)
-  }
-
+  sharing.folder.make_folder(to)
   for square, positions in revised.squares {
-    write_square(square_path(to, square), positions, sample)
+    write_square(square_path(to, square), positions, sharing.square, sample)
     if not @plan.squares.has(square) {
       lock = lock_path(@folder, file_name(square))
       io.remove(lock, durable: false)  // The same goes for this, and nobody can be using it.
-      io.create_new(lock, replacing: sample).close()
+      sharing.square.make_file(lock, like: sample).close()
     }
   }
 
   io.sync_tree(to)
-  io.sync("{@folder}/locks")
+  io.sync(@folder)
+  io.sync(locks_folder(@folder))
 }
 
-fn write_square(path: Path, positions: [Position], sample: Path?) {
+fn write_square(path: Path, positions: [Position], shared_as: Access, sample: Path?) {
   claim if succeeds {
     any io.File.add(file, contents) returned _ {
       file.name == path.display() and json.means_as_saved(contents, SquareFile { positions })
     }
   }
 
-  file = io.create_new(path, replacing: sample)
+  file = shared_as.make_file(path, like: sample)
   file.add(file_text(SquareFile { positions }))
   file.close()
 }

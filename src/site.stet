@@ -18,6 +18,7 @@ import io
 import json { Json }
 import sha256
 import system
+import ./access { Access, LostAccess }
 import ./map { Square, are_closer }
 import ./piles { Name, Pile, Position, State, Work }
 import ./plan { Design, Plan }
@@ -82,7 +83,9 @@ pub fn create(folder: Path, plan: Plan) {
 
 fn plan_path(folder: Path) -> Path { "{folder}/plan.json" }
 
-fn lock_path(folder: Path, name: Str) -> Path { "{folder}/locks/{name}" }
+fn locks_folder(folder: Path) -> Path { "{folder}/locks" }
+
+fn lock_path(folder: Path, name: Str) -> Path { "{locks_folder(folder)}/{name}" }
 
 fn take_lock(file: io.File, patience: Duration, is_shared: Bool) {
   file.lock(patience, shared: is_shared) catch io.Error { reason: :busy, .. } {
@@ -90,17 +93,38 @@ fn take_lock(file: io.File, patience: Duration, is_shared: Bool) {
   }
 }
 
-// A site from an older version doesn't have these two locks yet. Crews only open them to read, so
-// it doesn't matter which account made them.
-fn lock_whole_site(folder: Path, name: Str, patience: Duration, is_shared: Bool) -> io.File {
-  claim never uses files except [files.read, io.open_to_write, io.File.lock]
-
-  path = lock_path(folder, name)
-  if not io.exists(path) {
-    _ = io.open(plan_path(folder))  // Nothing is made in a folder that isn't a site.
-    _ = io.open_to_write(path, durable: false)
+// Passes `use` a name in `folder` that no other command has, and then removes what's left there.
+fn with_draft<E>(folder: Path, use: fn(Path) fails E | io.Error) {
+  draft: Path = "{folder}/draft-{Random.below(1 << 60)}"
+  use(draft) catch e {
+    io.remove_tree(draft, durable: false) catch _ {}
+    fail e
   }
 
+  io.remove_tree(draft, durable: false)
+}
+
+// Crews open this lock to read and revisions to write, as they do the plan, so it's shared as the
+// plan is. It only gets its name after that, or a kill could leave one that nobody else can open.
+fn make_site_lock(folder: Path, path: Path, is_for_crew: Bool) {
+  _ = io.open(plan_path(folder))  // Nothing is made in a folder that isn't a site.
+  shared_as = Access.of_files(folder, [plan_path(folder)]).writable_by_owner()
+  with_draft(locks_folder(folder), draft => {
+    // A crew's hole has to be recorded, even if the site's owner then can't write this lock.
+    _ = shared_as.make_file(draft, like: none) catch LostAccess(lost) {
+      if not is_for_crew or lost is not :owner(_) { fail lost }
+    }
+
+    io.rename_new(draft, path) catch io.Error { reason: :exists, .. } {}
+  })
+}
+
+// A site from an older version doesn't have these two locks yet.
+fn lock_whole_site(folder: Path, name: Str, patience: Duration, is_shared: Bool) -> io.File {
+  claim never uses files except [files.read, make_site_lock, io.open_to_write, io.File.lock]
+
+  path = lock_path(folder, name)
+  if not io.exists(path) { make_site_lock(folder, path, is_for_crew: is_shared) }
   file = if is_shared { io.open(path) } else { io.open_to_write(path, create: false) }
   take_lock(file, patience, is_shared)
   file

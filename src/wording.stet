@@ -1,6 +1,7 @@
 // The words that a crew or the engineer reads.
 import time
 import unicode
+import ./access { LostAccess }
 import ./claims { Reply }
 import ./map { Meters, Point }
 import ./piles { Name, Pile, Position, State }
@@ -188,6 +189,14 @@ pub fn objections_text(objections: Objections) -> Text {
   }
 
   reasons.map(reason => "not revised: {reason}\n").join("")
+}
+
+pub fn lost_access_text(lost: LostAccess) -> Text {
+  match lost {
+    :owner(id) => "account {id} would lose access to the site, since this disk has no ACLs to keep it by. Run revise from that account, or as root"
+    :group(id) => "group {id} would lose access to the site, since this account can't share new files with it. Run revise from an account in that group, or as root"
+    :mixed_groups => "someone would lose access to the site, since its squares are shared with different groups. Give them all one group with chgrp, and run revise again"
+  }
 }
 
 pub fn shared_places_text(places: [List<Pile>]) -> Text {

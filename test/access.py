@@ -195,7 +195,7 @@ def try_revision(case):
             assert names(jobs) == files, f"{what}: left files"
         if may_work:
             assert (reply.returncode, reply.stderr) == (0, ""), f"{what}: {reply.stderr}"
-        elif reviser == owner and change == share_by_hand:
+        elif reviser == owner and change == share_by_hand and (owner, "status") in before:
             assert reply.returncode == 3, f"{what}: wasn't refused"
             assert "Run revise from an account in that group" in reply.stderr, what
     assert codes in ({0}, {3}), f"{what}: the dry run and the revision exit with {codes}"
