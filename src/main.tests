@@ -1876,3 +1876,26 @@ test "init points out each shared place, and a revision those that it adds to" w
     expect run_command(revise) == says("revised: 5 piles")
   })
 }
+
+const remake_locks = "Stop all commands, and then run revise to make the locks again. The site's current piles or table will do"
+
+fn remove_locks_folder() { main_host().run_function(() => io.remove_tree("site/locks")) }
+
+test "after the locks are cleared out, crews are told to revise, and that mends the site"
+    with scenarios {
+  has_folder = each(true, false)
+  with_claim_on_b(() => {
+    remove_locks_folder()
+    if has_folder {
+      main_host().run_function(() => io.make_folders("site/locks"))
+    }
+
+    lost = if has_folder { "site/locks/0_0" } else { "site/locks" }
+    for command in ["bored B --rig red", "claim A --rig blue"] {
+      expect run_command("site {command}") == complains(3, "{lost} is missing. {remake_locks}")
+    }
+
+    expect run_command("site revise --spacing spacing.csv") == says("revised: 5 piles")
+    expect run_command("site bored B --rig red") == says("recorded: B is bored by red")
+  })
+}
