@@ -1899,3 +1899,91 @@ test "after the locks are cleared out, crews are told to revise, and that mends 
     expect run_command("site bored B --rig red") == says("recorded: B is bored by red")
   })
 }
+
+type LockLoss = files([Bool; 6]) | folder
+
+fn lose_locks(loss: LockLoss) {
+  :files(is_lost) = loss else return remove_locks_folder()
+  for at, name in ["design", "queue", "0_0", "1_0", "1_1", "5_0"] {
+    if is_lost[at] { remove_file("site/locks/{name}") }
+  }
+}
+
+// Apart from the two locks that any command makes, if their folder is there.
+fn lasting_paths() -> List<Text> {
+  main_host()
+    .run_function(() => site_paths().map(path => path.display()))
+    .filter(name => not name.ends_with("/design") and not name.ends_with("/queue"))
+}
+
+fn expect_every_pile_usable() {
+  for line in status_lines("planned") {
+    pile = line.cut(' ').0
+    run_all(["untouched {pile} --rig blue"])
+  }
+
+  expect run_command("site bored B --rig red") == says("recorded: B is bored by red")
+}
+
+test "whichever locks are lost, a revision that goes through makes them again, and no other does" (
+  loss: LockLoss,
+  is_same_design: Bool,
+  was_revised: Bool,
+) with scenarios {
+  with_revision_ahead(() => {
+    write_file("spacing.csv", "until_hours,distance_m\n24,8\n48,3\n")
+    write_file("weak.csv", "until_hours,distance_m\n1,1\n")
+    if was_revised { run_all(["revise --spacing spacing.csv"]) }
+    command = if is_same_design { "site revise --piles piles.csv" } else { revise_command }
+    preview = run_command("{command} --dry-run")
+    give_site_away()
+    lose_locks(loss)
+
+    before = lasting_paths()
+    expect run_command("{command} --dry-run") == preview
+    expect run_command("site revise --spacing weak.csv").exit_code == 1
+    expect lasting_paths() == before
+
+    expect run_command(command).exit_code == 0
+    cut_power(0)
+    expect_site_still_shared()
+    expect_every_pile_usable()
+  })
+}
+
+test "wherever a revision that makes the locks again is killed, a second try finishes it"
+    with scenarios {
+  limit = 600
+  operation = each(1..=limit)
+  command = each("site revise --piles piles.csv", revise_command)
+  with_revision_ahead(() => {
+    give_site_away()
+    remove_locks_folder()
+    (_, killed) = sim.pause_at_file_operation(
+      operation,
+      1h,
+      () => run_command(command),
+      caller => sim.kill(caller),
+    )
+
+    if operation == limit { expect killed is none }  // So no operation was left out.
+    expect run_command(command).exit_code == 0
+    cut_power(0)
+    expect_site_still_shared()
+    expect_every_pile_usable()
+  })
+}
+
+test "two revisions of a site with no locks act as if one came after the other" with scenarios {
+  other = each("site revise --piles piles.csv", "site revise --spacing new-spacing.csv --dry-run")
+  (first, second) = if each(false, true) {
+    (revise_command, other)
+  } else {
+    (other, revise_command)
+  }
+
+  with_revision_ahead(() => {
+    remove_locks_folder()
+    check_together(first, second)
+  })
+}

@@ -201,11 +201,29 @@ def try_revision(case):
     assert codes in ({0}, {3}), f"{what}: the dry run and the revision exit with {codes}"
 
 
+def try_lost_locks(case):
+    number, ((owner, group, mode, umask, change), reviser, table) = case
+    jobs, reviser = f"unlocked{number}", reviser or owner
+    make_site(jobs, owner, group, mode, umask)
+    if change:
+        change(jobs)
+
+    accounts = [owner, OTHER_CREW, VIEWER]
+    before = abilities(jobs, accounts)
+    if (reviser, CLAIM) in abilities(jobs, [reviser]):
+        shutil.rmtree(f"{jobs}/site/locks")
+        succeed(reviser, jobs, f"revise --spacing {table}", 0o077)
+        after = abilities(jobs, accounts)
+        assert before <= after, f"{jobs}, revised by {reviser.name}: lost {before - after}"
+
+
 def any_revision():
     revisers = [None, CREW, ROOT]  # None is the site's owner.
     cases = itertools.product(SITES, HISTORIES, revisers, [0o002, 0o077])
     with ProcessPoolExecutor(4) as pool:
         list(pool.map(try_revision, enumerate(cases)))
+        cases = itertools.product(SITES, revisers, ["spacing.csv", "wider.csv"])
+        list(pool.map(try_lost_locks, enumerate(cases)))
 
 
 if __name__ == "__main__":
