@@ -42,6 +42,8 @@ None.
 22. `init` warns of every place that piles share, and a revision of every one to which it adds or
     moves a pile.
 23. A revision never takes away anyone's access to the site, even as a dry run or if it's cut short.
+24. After a revision that goes through, every square has its lock. No other command makes a square's
+    lock again, or the locks' folder.
 
 ## Other rules
 - Distances are between centers. An engineer who means the clear ground between two piles has to add
@@ -53,14 +55,17 @@ None.
   revision that's waiting for a stuck command holds up every crew, for as long as its `--wait`.
 - A revision moves the squares to `squares-revN`, and removes the earlier ones. If it can't remove
   them, it says so on standard error and still exits with 0.
-- On a site from an older version, the first claim, report or revision makes two empty lock files,
-  even if it's refused or is a dry run. They get the permissions of `plan.json`, whatever the umask.
+- On a site from an older version, or whose `locks` was emptied, the first claim, report or revision
+  makes two empty lock files, even if it's refused or is a dry run. They get the permissions of
+  `plan.json`, whatever the umask.
 - A revision's squares, and their new locks, allow whatever any old square did. It's refused (exit
   3) if the old ones are shared with different groups. The reasons for exit 1 come first.
+- A `locks` folder that's made again gets the permissions of the squares' folder.
 - An account that owns a site's files, but not its folder, is taken to be in those files' group. So
   it isn't named in an ACL if the group may do as much.
 - Unless the site is the reviser's own, a revision or a dry run first tries its permissions on a
-  folder named `draft-N`, and removes it. A kill can leave a `draft-N`, which nothing reads.
+  folder named `draft-N`, and removes it. A kill can leave a `draft-N` in the site or in `locks`,
+  which nothing reads.
 - An older copy of the program fails with exit 3 on a square that has a pour with a start. One from
   before `revise` also fails on a revised site, and may while the first revision runs or after it
   was cut short. Nothing that it saves is lost.

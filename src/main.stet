@@ -12,7 +12,7 @@ import ./plan { NoSuchPile, Plan, RepeatedName }
 import ./reports { Finding, Report }
 import ./revision { Objections, Proposal }
 import ./sheets { BadSheet }
-import ./site { Busy, Damaged, Refused, Site, is_recorded, is_saved_and_clear }
+import ./site { Busy, Damaged, MissingLock, Refused, Site, is_recorded, is_saved_and_clear }
 import ./survey { Reach }
 import ./wording
 import ./zones { loses_its_zone }
@@ -28,6 +28,9 @@ claim never uses files except [
   site.Area.save,
   site.Site.rename_squares,
   site.Site.sharing,
+  site.Site.sync_locks,
+  site.Site.make_locks,
+  site.Site.make_locks_folder,
   site.Site.save_design,
   site.remove_squares_before,
 ]
@@ -321,6 +324,7 @@ fn main() -> u8 {
       NoSuchPile(pile) => complain(:bad_input, "there's no pile named {pile.name}")
       Busy(busy) => complain(:busy, "another command is holding {busy.lock}, so try again")
       Damaged(damage) => complain(:site_failed, "{damage.file} is damaged: {damage.reason}")
+      MissingLock(lock) => complain(:site_failed, wording.missing_lock_text(lock.path))
       LostAccess(lost) => complain(:site_failed, wording.lost_access_text(lost))
       io.Error(e) => complain(:site_failed, e.unquoted())
       error.Error(e) => complain(:site_failed, "can't make {options.site.text()}: {e}")

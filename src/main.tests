@@ -211,7 +211,7 @@ test "nothing is claimed while a square's lock file is missing" with scenarios {
   with_site(() => {
     remove_file("site/locks/1_1")
     expect run_command("site claim B --rig red")
-      == complains(3, "site/locks/1_1: no such file or folder")
+      == complains(3, "site/locks/1_1 is missing. {remake_locks}")
   })
 }
 
@@ -1385,6 +1385,8 @@ fn give_site_away() {
       file_details.chown(path, 2001, 3000)
       file_details.chmod(path, if io.stat(path)?.kind == :folder { 0o2770 } else { 0o660 })
     }
+
+    io.sync_tree("site")
   })
 
   main_host().edit_disk(disk => { disk.default_umask = 0o077 })
@@ -1476,7 +1478,7 @@ test "a revision that's waiting goes before the crews that come after it" with s
 
 test "work that's saved after a killed revision outlasts a power cut and a second try"
     with scenarios {
-  limit = 260
+  limit = 340
   operation = each(1..=limit)
   with_revision_ahead(() => {
     (_, killed) = sim.pause_at_file_operation(
@@ -1538,7 +1540,7 @@ fn bore_with_older_copy(square: Str) -> Bool {
 }
 
 test "a hole that an older copy saves during the first revision is never lost" with scenarios {
-  limit = 260
+  limit = 340
   operation = each(1..=limit)
   (square, pile) = each(("1_1", "D"), ("5_0", "E"))
   with_revision_ahead(() => {

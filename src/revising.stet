@@ -8,6 +8,36 @@ import ./revision { Proposal, Summary, is_harmless }
 
 // Fails with the Objections if it's refused.
 pub fn revise(folder: Path, patience: Duration, proposal: Proposal) -> Summary {
+  claim if succeeds and not proposal.is_dry_run { revise_under_lock(proposal: proposal) returned _ }
+  claim never uses Area.save
+  claim never uses Site.save_design except [revise_under_lock]
+  claim if proposal.is_dry_run {
+    Site.rename_squares never called
+      and Site.save_design never called
+      and Site.make_locks never called
+      and Site.make_locks_folder never called
+      and remove_squares_before never called
+  }
+
+  // With no folder there's no lock to take, and no crew can work. Only a revision that will go
+  // through may make it, so this one is tried first without a lock.
+  if not io.exists(locks_folder(folder)) {
+    {
+      site = Site.read(folder, patience, none)
+      next = site.proposed(proposal)
+      seen = site.review(next, proposal.may_relax)
+      sharing = site.sharing()
+      if proposal.is_dry_run { return revision.summary(site.plan, seen.carried_to(next)) }
+      site.make_locks_folder(sharing)
+    } catch e {
+      if not io.exists(locks_folder(folder)) { fail e }  // Otherwise another revision has begun.
+    }
+  }
+
+  revise_under_lock(folder, patience, proposal)
+}
+
+fn revise_under_lock(folder: Path, patience: Duration, proposal: Proposal) -> Summary {
   claim before Site.read(_, _, _) { lock_design(is_shared: false) returned _ }
 
   // What's saved is the design that was asked for, with all the work that was last read and no
@@ -33,19 +63,13 @@ pub fn revise(folder: Path, patience: Duration, proposal: Proposal) -> Summary {
       or any Site.read(_, _, _) returned site { number == (site.revision else 0) }
   }
 
-  claim never uses Area.save
-  claim if proposal.is_dry_run {
-    Site.rename_squares never called
-      and Site.save_design never called
-      and remove_squares_before never called
-  }
-
   var site = Site.read(folder, patience, lock_design(folder, patience, is_shared: false))
-  next = Plan(proposal.design(site.plan)) catch _ { panic("the names were checked") }
+  next = site.proposed(proposal)
   is_changed = next.design() != site.plan.design()
   will_save = is_changed and not proposal.is_dry_run
   var seen = site.review(next, proposal.may_relax)
-  sharing: Sharing? = if is_changed { site.sharing() } else { none }
+  makes_files = is_changed or next.squares.any((square, _) => not site.has_lock(square))
+  sharing: Sharing? = if makes_files { site.sharing() } else { none }
 
   // An older copy of the program knows nothing of the design's lock, and may be running now. It
   // can't begin a save once the squares have another name, and the second review waits for any that
@@ -60,9 +84,22 @@ pub fn revise(folder: Path, patience: Duration, proposal: Proposal) -> Summary {
 
   revised = seen.carried_to(next)
   number = (site.revision else 0) + if will_save { 1 } else { 0 }
-  if will_save and sharing is some(kept) { site.save_design(number, revised, kept) }
-  if not proposal.is_dry_run { remove_squares_before(folder, number) }
+  if not proposal.is_dry_run {
+    if sharing is some(kept) {
+      site.make_locks(next, kept)
+      if will_save { site.save_design(number, revised, kept) }
+    } else {
+      site.sync_locks()  // An earlier try may have made them, and been killed before its sync.
+    }
+
+    remove_squares_before(folder, number)
+  }
+
   revision.summary(site.plan, revised)
+}
+
+fn Site.proposed(self, proposal: Proposal) -> Plan {
+  Plan(proposal.design(@plan)) catch _ { panic("the names were checked") }
 }
 
 // Reads the site once each square's lock has been free, and fails if it can't take the new plan. It
@@ -73,7 +110,10 @@ fn Site.review(self, next: Plan, may_relax: Bool) -> Survey {
     identical(result.plan, @plan) and is_harmless(result, next, may_relax)
   }
 
-  for square, _ in @plan.squares { _ = @lock_square(square) }
+  for square, _ in @plan.squares {
+    _ = @lock_square(square) catch MissingLock(_) { continue }
+  }
+
   seen = @survey()
   @sync_names()
 
@@ -110,6 +150,46 @@ fn Site.sharing(self) -> Sharing {
   }
 
   sharing
+}
+
+// One that the design doesn't use may have been left by a revision that was cut short.
+fn Site.has_lock(self, square: Square) -> Bool {
+  @plan.squares.has(square) and io.exists(lock_path(@folder, file_name(square)))
+}
+
+// Each lock, and their folder, only gets its name once it's shared and synced. Otherwise a kill or
+// a power cut could leave one that no crew can open, and that a second try would take as it is.
+fn Site.make_locks(self, next: Plan, sharing: Sharing) {
+  names = next.squares.keys().filter(square => not @has_lock(square)).map(file_name)
+  if not names.is_empty() {
+    sample = @sample_square()
+    with_draft(locks_folder(@folder), draft => {
+      sharing.folder.make_folder(draft)
+      for name in names {
+        sharing.square.make_file("{draft}/{name}", like: sample).close()
+      }
+
+      io.sync_tree(draft)
+      for name in names {
+        io.rename("{draft}/{name}", lock_path(@folder, name), durable: false)
+      }
+    })
+  }
+
+  @sync_locks()
+}
+
+fn Site.sync_locks(self) { io.sync(locks_folder(@folder)) }
+
+fn Site.make_locks_folder(self, sharing: Sharing) {
+  with_draft(@folder, draft => {
+    sharing.folder.make_folder(draft)
+    io.rename_new(draft, locks_folder(@folder))
+  })
+}
+
+fn Site.sample_square(self) -> Path? {
+  @plan.squares.keys().first().map(square => @square_path(square))
 }
 
 fn Site.save_design(self, revision: Size, revised: Survey, sharing: Sharing) {
@@ -163,21 +243,15 @@ fn Site.write_squares(self, to: Path, revised: Survey, sharing: Sharing) {
     }
   }
 
-  sample = @plan.squares.keys().first().map(square => @square_path(square))
+  sample = @sample_square()
   io.remove_tree(to, durable: false)  // A revision that was cut short may have left it.
   sharing.folder.make_folder(to)
   for square, positions in revised.squares {
     write_square(square_path(to, square), positions, sharing.square, sample)
-    if not @plan.squares.has(square) {
-      lock = lock_path(@folder, file_name(square))
-      io.remove(lock, durable: false)  // The same goes for this, and nobody can be using it.
-      sharing.square.make_file(lock, like: sample).close()
-    }
   }
 
   io.sync_tree(to)
   io.sync(@folder)
-  io.sync(locks_folder(@folder))
 }
 
 fn write_square(path: Path, positions: [Position], shared_as: Access, sample: Path?) {

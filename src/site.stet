@@ -29,6 +29,7 @@ import ./zones { Ground, Obstacle, break_a_row, forbids }
 
 pub data Damaged { file: Text, reason: Text }
 pub data Busy { lock: Text }
+pub data MissingLock { path: Text }  // a square's, or the folder of them all
 
 pub type Site {
   folder: Path,
@@ -108,8 +109,11 @@ fn with_draft<E>(folder: Path, use: fn(Path) fails E | io.Error) {
 // plan is. It only gets its name after that, or a kill could leave one that nobody else can open.
 fn make_site_lock(folder: Path, path: Path, is_for_crew: Bool) {
   _ = io.open(plan_path(folder))  // Nothing is made in a folder that isn't a site.
+  locks = locks_folder(folder)
+  if not io.exists(locks) { fail MissingLock { path: locks.display() } }
+
   shared_as = Access.of_files(folder, [plan_path(folder)]).writable_by_owner()
-  with_draft(locks_folder(folder), draft => {
+  with_draft(locks, draft => {
     // A crew's hole has to be recorded, even if the site's owner then can't write this lock.
     _ = shared_as.make_file(draft, like: none) catch LostAccess(lost) {
       if not is_for_crew or lost is not :owner(_) { fail lost }
@@ -265,7 +269,8 @@ pub fn Site.lock_rig(self, rig: Name) -> io.File {
   @lock("rig-{codec.hex(sha256.sha256(rig))}", create: true)
 }
 
-// A lock file that has gone isn't made again, because someone may still hold the old one.
+// A crew doesn't make a lock file that has gone, because someone may still hold the old one. Only a
+// revision does, once people have stopped all commands.
 fn Site.lock_square(self, square: Square) -> io.File {
   claim if succeeds { io.File.lock(shared: false) returned _ }
   claim if succeeds {
@@ -274,7 +279,9 @@ fn Site.lock_square(self, square: Square) -> io.File {
 
   claim before io.open_to_write(_, create, _) { not create }
 
-  @lock(file_name(square), create: false)
+  @lock(file_name(square), create: false) catch io.Error { reason: :missing, path, .. } {
+    fail MissingLock { path }
+  }
 }
 
 // A command may have been killed before it could sync the file that it replaced, or the site that

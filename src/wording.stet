@@ -191,6 +191,11 @@ pub fn objections_text(objections: Objections) -> Text {
   reasons.map(reason => "not revised: {reason}\n").join("")
 }
 
+pub fn missing_lock_text(path: Str) -> Text {
+  advice = "Stop all commands, and then run revise to make the locks again"
+  "{path} is missing. {advice}. The site's current piles or table will do"
+}
+
 pub fn lost_access_text(lost: LostAccess) -> Text {
   match lost {
     :owner(id) => "account {id} would lose access to the site, since this disk has no ACLs to keep it by. Run revise from that account, or as root"
