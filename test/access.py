@@ -102,6 +102,11 @@ def known_slips():
     succeed(OUTSIDE_OWNER, "older", "revise --spacing wider.csv --dry-run", 0o077)
     succeed(CREW, "older", "claim A --rig red")
 
+    # A crew's command makes the same two locks.
+    make_older("older")
+    succeed(OTHER_CREW, "older", "claim B --rig blue", 0o077)
+    succeed(CREW, "older", "bored A --rig red")
+
 
 def share_by_hand(jobs):
     """Gives the site to the crews' group, with no setgid folder."""
