@@ -22,12 +22,16 @@ fn set_clock(time: Moment) {
   move_clock(time - main_host().run_function(() => Clock.now()))
 }
 
-fn with_sheets(scene: fn()) {
-  files: [(Str, [u8])] = [("piles.csv", pile_list), ("spacing.csv", spacing_table)]
+// Runs the scene at noon, on a machine that has the program and these files.
+fn with_files(files: [(Str, [u8])], scene: fn()) {
   scenarios.run(main, autostart: false, files: files, () => {
     set_clock(noon)
     scene()
   })
+}
+
+fn with_sheets(scene: fn()) {
+  with_files([("piles.csv", pile_list), ("spacing.csv", spacing_table)], scene)
 }
 
 fn with_site(scene: fn()) {
@@ -37,25 +41,48 @@ fn with_site(scene: fn()) {
   })
 }
 
-// A site that's given as its saved files, with W1 in this state and W2 planned 4 m from it.
-fn with_saved_site(state: Str, scene: fn()) {
-  w1 = `{"name": "W1", "center": {"x": 0, "y": 0}}`
-  w2 = `{"name": "W2", "center": {"x": 4, "y": 0}}`
-  spacing = `{"rows": [{"until_hours": 12, "distance": 8}, {"until_hours": 48, "distance": 5}]}`
-  design = `{"spacing": ` + spacing + `, "piles": [` + w1 + `, ` + w2 + `]}`
-  first = `{"pile": ` + w1 + `, "state": ` + state + `}`
-  second = `{"pile": ` + w2 + `, "state": {"is": "planned"}}`
-  square = `{"positions": [` + first + `, ` + second + `]}`
-  files: [(Str, [u8])] = [
-    ("site/plan.json", design),
-    ("site/squares/0_0.json", square),
-    ("site/locks/0_0", ""),
+data SavedPile { name: Text, x: Int, y: Int = 0, state: Text = `{"is": "planned"}` }
+
+// The JSON of a claim or a hole.
+fn saved_work(stage: Str, rig: Str, since: Str) -> Text {
+  "\{\"is\": \"{stage}\", \"rig\": \"{rig}\", \"since\": \"{since}\"}"
+}
+
+// The JSON of a pour that has no start.
+fn saved_pour(rig: Str, ended: Str) -> Text {
+  "\{\"is\": \"poured\", \"rig\": \"{rig}\", \"ended\": \"{ended}\"}"
+}
+
+// W1 is in this state, and W2 is planned 4 m from it.
+fn w1_and_w2(state: Str) -> List<SavedPile> {
+  [SavedPile { name: "W1", x: 0, state }, SavedPile { name: "W2", x: 4 }]
+}
+
+// A site as the version before `revise` saved it, written without any of the program's code. Its
+// table asks for 8 m until 12 hours, and then 5 m until `last_hours`.
+fn with_saved_site(piles: [SavedPile], last_hours: Int = 48, scene: fn()) {
+  var listed = List<Text>(), squares = Map<Text, List<Text>>()
+  for SavedPile { name, x, y, state } in piles {
+    pile = "\{\"name\": \"{name}\", \"center\": \{\"x\": {x}, \"y\": {y}}}"
+    square = "{x.floor_div(8)}_{y.floor_div(8)}"
+    squares.get_or_insert(square, []).push("\{\"pile\": {pile}, \"state\": {state}}")
+    listed.push(pile)
+  }
+
+  rows =
+    "\{\"until_hours\": 12, \"distance\": 8}, \{\"until_hours\": {last_hours}, \"distance\": 5}"
+  var files: List<(Text, Text)> = [
+    ("site/plan.json", "\{\"spacing\": \{\"rows\": [{rows}]}, \"piles\": [{listed.join(", ")}]}"),
   ]
 
-  scenarios.run(main, autostart: false, files: files, () => {
-    set_clock(noon)
-    scene()
-  })
+  for square, positions in squares {
+    files.push(("site/squares/{square}.json", "\{\"positions\": [{positions.join(", ")}]}"))
+    files.push(("site/locks/{square}", ""))
+  }
+
+  var borrowed = List<(Str, [u8])>()
+  for (path, text) in files { borrowed.push((path, text.bytes)) }
+  with_files(borrowed, scene)
 }
 
 fn says(text: Str) -> CommandResult { CommandResult { stdout: "{text}\n" } }
@@ -342,7 +369,7 @@ test "work without a claim is recorded, and the crews near it are warned" with s
 }
 
 test "a hole on another rig's claim is recorded, and that rig can't free it" with scenarios {
-  with_saved_site(`{"is": "claimed", "rig": "red", "since": "2026-03-01T08:00:00Z"}`, () => {
+  with_saved_site(w1_and_w2(saved_work("claimed", "red", "2026-03-01T08:00:00Z")), () => {
     expect run_command("site bored W1 --rig blue --unclaimed") == says(
       "recorded: W1 is bored by blue\nwarning: red had claimed W1, and no longer holds it. Tell that crew"
     )
@@ -360,7 +387,7 @@ test "a hole on another rig's claim is recorded, and that rig can't free it" wit
 
 test "a crew that reports other work on another rig's claim is told what to do" with scenarios {
   report = each("poured W1 --unclaimed", "poured W1", "bored W1")
-  with_saved_site(`{"is": "claimed", "rig": "red", "since": "2026-03-01T08:00:00Z"}`, () => {
+  with_saved_site(w1_and_w2(saved_work("claimed", "red", "2026-03-01T08:00:00Z")), () => {
     expect run_command("site {report} --rig blue") == refuses([
       "not recorded: W1 is claimed by red. If your rig drilled it, report that first with bored --unclaimed",
     ])
@@ -420,7 +447,7 @@ test "a pour with an impossible end is refused, and changes nothing" with scenar
 }
 
 test "a mistyped year can't harden a new pile, even with --unclaimed" with scenarios {
-  with_saved_site(`{"is": "bored", "rig": "red", "since": "2026-03-01T08:00:00Z"}`, () => {
+  with_saved_site(w1_and_w2(saved_work("bored", "red", "2026-03-01T08:00:00Z")), () => {
     expect run_command("site poured W1 --rig red --ended 2025-03-01T14:00:00Z --unclaimed")
       == refuses([
         "not recorded: W1 is bored by red. The pour would end before its work began at 2026-03-01T08:00:00Z. Check the time",
@@ -453,7 +480,7 @@ test "a later end warns of a claim that it now reaches" with scenarios {
 }
 
 test "a pour that's near fresh concrete warns of it, whichever ended first" with scenarios {
-  with_saved_site(`{"is": "poured", "rig": "red", "ended": "2026-03-01T08:00:00Z"}`, () => {
+  with_saved_site(w1_and_w2(saved_pour("red", "2026-03-01T08:00:00Z")), () => {
     expect run_command("site poured W2 --rig blue --unclaimed --ended 2026-03-03T07:59:59Z")
       == says(
         "recorded: W2 is poured by blue, ended 2026-03-03T07:59:59Z\nwarning: W1 is poured by red, ended 2026-03-01T08:00:00Z, and was too near W2 while one was fresh. Tell the engineer"
@@ -1158,44 +1185,16 @@ test "corrections, and the claims between them, match the model" (
 
 fn says_lines(lines: [Text]) -> CommandResult { says(lines.join("\n")) }
 
-data SavedPile { name: Text, x: Int, state: Text = `{"is": "planned"}` }
-
-// A site as the version before `revise` saved it, with its piles on one line and none west of 0.
-fn with_older_site(piles: [SavedPile], scene: fn()) {
-  with_sheets(() => {
-    var listed = List<Text>(), squares = Map<Int, List<Text>>()
-    for SavedPile { name, x, state } in piles {
-      pile = "\{\"name\": \"{name}\", \"center\": \{\"x\": {x}, \"y\": 0}}"
-      squares.get_or_insert(x / 8, []).push("\{\"pile\": {pile}, \"state\": {state}}")
-      listed.push(pile)
-    }
-
-    rows = `[{"until_hours": 12, "distance": 8}, {"until_hours": 48, "distance": 5}]`
-    design = "\{\"spacing\": \{\"rows\": {rows}}, \"piles\": [{listed.join(", ")}]}"
-    write_file("site/plan.json", design)
-    for column, positions in squares {
-      write_file("site/squares/{column}_0.json", "\{\"positions\": [{positions.join(", ")}]}")
-      write_file("site/locks/{column}_0", "")
-    }
-
-    scene()
-  })
-}
-
-fn saved_work(stage: Str, rig: Str) -> Text {
-  "\{\"is\": \"{stage}\", \"rig\": \"{rig}\", \"since\": \"2026-03-01T09:00:00Z\"}"
-}
-
 test "an older site is revised, and every later command goes by the new design" with scenarios {
-  pour = `{"is": "poured", "rig": "red", "ended": "2026-03-01T08:00:00Z"}`
+  pour = saved_pour("red", "2026-03-01T08:00:00Z")
   piles = [
     SavedPile { name: "W1", x: 0, state: pour },
     SavedPile { name: "W2", x: 4 },
-    SavedPile { name: "W3", x: 17, state: saved_work("claimed", "blue") },
+    SavedPile { name: "W3", x: 17, state: saved_work("claimed", "blue", "2026-03-01T09:00:00Z") },
     SavedPile { name: "E1", x: 60 },
   ]
 
-  with_older_site(piles, () => {
+  with_saved_site(piles, () => {
     write_file("wrong.csv", "name,x,y\nW1,0,0.5\nW2,4,0\nE1,60,0\n")
     write_file("piles.csv", "name,x,y\nW7,-19,0\nW1,0.0,0\nW2,4.5,0\nW3,17,0\n")
     write_file("strict.csv", "until_hours,distance_m\n87600,20\n")
@@ -1236,12 +1235,12 @@ test "an older site is revised, and every later command goes by the new design" 
 test "a revision is refused for every reason at once, in a dry run too" with scenarios {
   flag = each("", "--dry-run")
   piles = [
-    SavedPile { name: "W3", x: 8, state: saved_work("claimed", "blue") },
-    SavedPile { name: "W1", x: 0, state: saved_work("claimed", "red") },
-    SavedPile { name: "W2", x: 4, state: saved_work("bored", "green") },
+    SavedPile { name: "W3", x: 8, state: saved_work("claimed", "blue", "2026-03-01T09:00:00Z") },
+    SavedPile { name: "W1", x: 0, state: saved_work("claimed", "red", "2026-03-01T09:00:00Z") },
+    SavedPile { name: "W2", x: 4, state: saved_work("bored", "green", "2026-03-01T09:00:00Z") },
   ]
 
-  with_older_site(piles, () => {
+  with_saved_site(piles, () => {
     write_file("piles.csv", "name,x,y\nW3,8,0\nW1,0,0\n")
     write_file("spacing.csv", "until_hours,distance_m\n12,8.5\n47.99,5\n")
     expect run_command("site revise --piles piles.csv --spacing spacing.csv {flag}") == refuses([
@@ -1667,24 +1666,13 @@ test "the warnings of shared places match the model" (
 }
 
 test "a pour that was recorded too late is put right, on an older site" with scenarios {
-  with_sheets(() => {
-    w1 = `{"name": "W1", "center": {"x": 0, "y": 0}}`
-    w2 = `{"name": "W2", "center": {"x": 4, "y": 0}}`
-    w3 = `{"name": "W3", "center": {"x": 0, "y": 7}}`
-    rows = `[{"until_hours": 12, "distance": 8}, {"until_hours": 87600, "distance": 5}]`
-    positions = [
-      (w1, `{"is": "bored", "rig": "red", "since": "2026-03-01T08:00:00Z"}`),
-      (w2, `{"is": "planned"}`),
-      (w3, `{"is": "poured", "rig": "blue", "ended": "2026-03-01T06:00:00Z"}`),
-    ].map(((pile, state)) => "\{\"pile\": {pile}, \"state\": {state}}")
+  piles = [
+    SavedPile { name: "W1", x: 0, state: saved_work("bored", "red", "2026-03-01T08:00:00Z") },
+    SavedPile { name: "W2", x: 4 },
+    SavedPile { name: "W3", x: 0, y: 7, state: saved_pour("blue", "2026-03-01T06:00:00Z") },
+  ]
 
-    write_file(
-      "site/plan.json",
-      "\{\"spacing\": \{\"rows\": {rows}}, \"piles\": [{w1}, {w2}, {w3}]}",
-    )
-    write_file("site/squares/0_0.json", "\{\"positions\": [{positions.join(", ")}]}")
-    write_file("site/locks/0_0", "")
-
+  with_saved_site(piles, last_hours: 87_600, () => {
     late = "W1 is poured by red, ended 2026-03-02T07:00:00Z"
     right = "W1 is poured by red, ended 2026-03-01T17:00:00Z"
     warning = "warning: W3 is poured by blue, ended 2026-03-01T06:00:00Z, and was too near W1 while one was fresh. Tell the engineer"
@@ -1721,7 +1709,7 @@ test "a pour that was recorded too late is put right, on an older site" with sce
 }
 
 test "a pour that an older version recorded can be corrected" with scenarios {
-  with_saved_site(`{"is": "poured", "rig": "red", "ended": "2027-01-15T07:00:00Z"}`, () => {
+  with_saved_site(w1_and_w2(saved_pour("red", "2027-01-15T07:00:00Z")), () => {
     expect run_command("site poured W1 --rig red --ended 2027-01-13T12:00:00Z --correct --hardened")
       == says_lines([
         "corrected: W1 is poured by red, ended 2027-01-13T12:00:00Z",
@@ -1817,7 +1805,7 @@ const opens_ground =
   "The time given would open the ground at once. Check the date, or add --hardened"
 
 test "a mistyped day can't harden a pile that was claimed days before it was bored" with scenarios {
-  with_saved_site(`{"is": "claimed", "rig": "red", "since": "2027-01-11T08:00:00Z"}`, () => {
+  with_saved_site(w1_and_w2(saved_work("claimed", "red", "2027-01-11T08:00:00Z")), () => {
     run_all(["bored W1 --rig red"])
     expect run_command("site poured W1 --rig red --ended 2027-01-12T11:00:00Z")
       == refuses(["not recorded: W1 is bored by red. {opens_ground}"])
@@ -1826,7 +1814,7 @@ test "a mistyped day can't harden a pile that was claimed days before it was bor
 }
 
 test "a correction to the wrong year can't harden a pour that has no start" with scenarios {
-  with_saved_site(`{"is": "poured", "rig": "red", "ended": "2027-01-15T07:00:00Z"}`, () => {
+  with_saved_site(w1_and_w2(saved_pour("red", "2027-01-15T07:00:00Z")), () => {
     expect run_command("site poured W1 --rig red --ended 2007-01-15T07:00:00Z --correct")
       == refuses(["not recorded: W1 is poured by red, ended 2027-01-15T07:00:00Z. {opens_ground}"])
     expect run_command("site claim W2 --rig blue").stdout.contains("W1 is in the way until 2027")
@@ -1834,7 +1822,7 @@ test "a correction to the wrong year can't harden a pour that has no start" with
 }
 
 test "--hardened lets a pour be recorded days late, but not before its start" with scenarios {
-  with_saved_site(`{"is": "bored", "rig": "red", "since": "2026-03-01T08:00:00Z"}`, () => {
+  with_saved_site(w1_and_w2(saved_work("bored", "red", "2026-03-01T08:00:00Z")), () => {
     expect run_command("site poured W1 --rig red --ended 2026-03-01T07:59:59Z --hardened")
       == refuses([
         "not recorded: W1 is bored by red. The pour would end before its work began at 2026-03-01T08:00:00Z. Check the time",
@@ -1847,7 +1835,7 @@ test "--hardened lets a pour be recorded days late, but not before its start" wi
 }
 
 test "a revision that adds a pile on top of a finished one says so" with scenarios {
-  with_saved_site(`{"is": "poured", "rig": "red", "ended": "2026-03-01T08:00:00Z"}`, () => {
+  with_saved_site(w1_and_w2(saved_pour("red", "2026-03-01T08:00:00Z")), () => {
     write_file("piles.csv", "name,x,y\nW1,0,0\nW2,4,0\nW1a,0,0\n")
     expect run_command("site revise --piles piles.csv") == says_lines([
       "revised: 3 piles",
