@@ -104,6 +104,11 @@ fn check_together(first: Str, second: Str) {
   check_concurrent(first, second, reads: ["site status"], busy: ["try again"])
 }
 
+// The test runs once with each of the two as the command that's paused.
+fn check_both_ways(one: Str, other: Str) {
+  if each(false, true) { check_together(one, other) } else { check_together(other, one) }
+}
+
 test "every pile of a new site is clear" with scenarios {
   with_site(() => {
     expect run_command("site status").stdout
@@ -588,13 +593,7 @@ test "whatever fails, a report is recorded whole or not at all" with scenarios {
 test "a report and a neighbor's claim act as if one came after the other" with scenarios {
   report = each(ReportOnB.all)
   request = "site claim {each("A", "D")} --rig blue"
-  with_claim_on_b(() => {
-    if each(false, true) {
-      check_together(report.command, request)
-    } else {
-      check_together(request, report.command)
-    }
-  })
+  with_claim_on_b(() => check_both_ways(report.command, request))
 }
 
 test "a hole on a claim and any command for that pile act as if one came after the other"
@@ -609,9 +608,7 @@ test "a hole on a claim and any command for that pile act as if one came after t
     "site bored B --rig green --unclaimed",
   )
 
-  with_claim_on_b(() => {
-    if each(false, true) { check_together(hole, other) } else { check_together(other, hole) }
-  })
+  with_claim_on_b(() => check_both_ways(hole, other))
 }
 
 test "of two pours at once in different squares, the second warns of the first" with scenarios {
@@ -784,18 +781,31 @@ test "a power cut can't bring back a claim whose ground has been given to anothe
   })
 }
 
+// Kills the command just before this file operation. Returns false if it ended before that one.
+fn kill_at(operation: Int, command: Str) -> Bool {
+  (_, killed) = sim.pause_at_file_operation(
+    operation,
+    1h,
+    () => run_command(command),
+    caller => sim.kill(caller),
+  )
+
+  killed is not none
+}
+
+// The test runs once for each of the command's file operations, with a kill just before it. The
+// command has to end within `limit` operations, so that none is left out.
+fn kill_at_each_operation(command: Str, limit: Int) {
+  operation = each(1..=limit)
+  was_killed = kill_at(operation, command)
+  if operation == limit { expect not was_killed }
+}
+
 // Kills the command as soon as it has put this file in place, before it can sync the folder.
 fn kill_before_sync(command: Str, file: Str) {
   before = read_file(file)
   for operation in 1..=500 {
-    (_, killed) = sim.pause_at_file_operation(
-      operation,
-      1h,
-      () => run_command(command),
-      caller => sim.kill(caller),
-    )
-
-    expect killed is not none
+    expect kill_at(operation, command)
     if read_file(file) != before { return }
   }
 
@@ -847,19 +857,10 @@ test "whichever command was killed, what the next one recorded outlasts a power 
     with scenarios {
   job: List<Text> = [init_command, "site claim B --rig red", "site poured B --rig red"]
   victim = each(0..3)
-  limit = if victim == 0 { 300 } else { 80 }
-  operation = each(1..=limit)
   next = each("claim E --rig blue", "bored E --rig blue --unclaimed")
   with_sheets(() => {
     for command in job[..victim] { expect run_command(command).exit_code == 0 }
-    (_, killed) = sim.pause_at_file_operation(
-      operation,
-      1h,
-      () => run_command(job[victim]),
-      caller => sim.kill(caller),
-    )
-
-    if operation == limit { expect killed is none }  // So no operation was left out.
+    kill_at_each_operation(job[victim], limit: if victim == 0 { 300 } else { 80 })
     has_site = read_file("site/plan.json") is not none
     expect run_command("site {next}").exit_code == if has_site { 0 } else { 3 }
     recorded = run_command("site status")
@@ -1411,19 +1412,10 @@ fn expect_site_still_shared() {
 
 test "wherever a revision is killed, a second try leaves an older site shared as it was"
     with scenarios {
-  limit = 460
-  operation = each(1..=limit)
   with_revision_ahead(() => {
     for name in ["design", "queue"] { remove_file("site/locks/{name}") }
     give_site_away()
-    (_, killed) = sim.pause_at_file_operation(
-      operation,
-      1h,
-      () => run_command(revise_command),
-      caller => sim.kill(caller),
-    )
-
-    if operation == limit { expect killed is none }  // So no operation was left out.
+    kill_at_each_operation(revise_command, limit: 460)
     expect run_command(revise_command).exit_code == 0
     expect_site_still_shared()
   })
@@ -1452,13 +1444,7 @@ test "a revision and any other command act as if one came after the other" with 
     "site revise --spacing new-spacing.csv",
   )
 
-  (first, second) = if each(false, true) {
-    (revise_command, other)
-  } else {
-    (other, revise_command)
-  }
-
-  with_revision_ahead(() => check_together(first, second))
+  with_revision_ahead(() => check_both_ways(revise_command, other))
 }
 
 test "a revision that's waiting goes before the crews that come after it" with scenarios {
@@ -1477,17 +1463,8 @@ test "a revision that's waiting goes before the crews that come after it" with s
 
 test "work that's saved after a killed revision outlasts a power cut and a second try"
     with scenarios {
-  limit = 340
-  operation = each(1..=limit)
   with_revision_ahead(() => {
-    (_, killed) = sim.pause_at_file_operation(
-      operation,
-      1h,
-      () => run_command(revise_command),
-      caller => sim.kill(caller),
-    )
-
-    if operation == limit { expect killed is none }  // So no operation was left out.
+    kill_at_each_operation(revise_command, limit: 340)
     run_all(["claim E --rig blue"])
     recorded = run_command("site status")
     cut_power(0)
@@ -1782,11 +1759,7 @@ test "a correction and any other command act as if one came after the other" wit
 
   with_late_pour(() => {
     write_file("wider.csv", "until_hours,distance_m\n48,9\n")
-    if each(false, true) {
-      check_together(correct_command, other)
-    } else {
-      check_together(other, correct_command)
-    }
+    check_both_ways(correct_command, other)
   })
 }
 
@@ -1943,20 +1916,11 @@ test "whichever locks are lost, a revision that goes through makes them again, a
 
 test "wherever a revision that makes the locks again is killed, a second try finishes it"
     with scenarios {
-  limit = 600
-  operation = each(1..=limit)
   command = each("site revise --piles piles.csv", revise_command)
   with_revision_ahead(() => {
     give_site_away()
     remove_locks_folder()
-    (_, killed) = sim.pause_at_file_operation(
-      operation,
-      1h,
-      () => run_command(command),
-      caller => sim.kill(caller),
-    )
-
-    if operation == limit { expect killed is none }  // So no operation was left out.
+    kill_at_each_operation(command, limit: 600)
     expect run_command(command).exit_code == 0
     cut_power(0)
     expect_site_still_shared()
@@ -1966,14 +1930,8 @@ test "wherever a revision that makes the locks again is killed, a second try fin
 
 test "two revisions of a site with no locks act as if one came after the other" with scenarios {
   other = each("site revise --piles piles.csv", "site revise --spacing new-spacing.csv --dry-run")
-  (first, second) = if each(false, true) {
-    (revise_command, other)
-  } else {
-    (other, revise_command)
-  }
-
   with_revision_ahead(() => {
     remove_locks_folder()
-    check_together(first, second)
+    check_both_ways(revise_command, other)
   })
 }
