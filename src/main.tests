@@ -1,112 +1,37 @@
 // These tests run the real main on a simulated machine.
-import file_details
 import io
 import json { Json }
 import sim
 import tasks
 import server/scenarios {
-  CommandResult, check_all_or_nothing, check_concurrent, main_host, move_clock, power_loss,
-  read_file, remove_file, run_command, wait, write_file,
+  CommandResult, check_all_or_nothing, main_host, power_loss, read_file, remove_file, run_command,
+  wait, write_file,
+}
+import ./end_to_end/helpers/commands {
+  complains, opens_ground, refuses, run_all, says, says_lines, set_clock, status_lines,
+}
+import ./end_to_end/helpers/disk {
+  expect_site_still_shared, give_site_away, remove_locks_folder, site_files, site_paths,
+  while_locked,
+}
+import ./end_to_end/helpers/faults {
+  check_both_ways, check_together, cut_power, kill_at_each_operation, kill_before_sync,
+}
+import ./end_to_end/helpers/sites {
+  ReportOnB, SavedPile, correct_command, init_command, revise_command, saved_pour, saved_work,
+  w1_and_w2, with_claim_on_b, with_late_pour, with_revision_ahead, with_saved_site, with_sheets,
+  with_site,
 }
 import ./model { Expected, Model, News, Spot, hour_text }
 import ./samples { noon }
 import ./spacing { Spacing }
 
-// The squares are 8 m wide. A and B are in one, C is over its east edge, D is over its corner, and
-// E is too far away to matter.
-const pile_list = "name,x,y\nA,1,7\nB,7,7\nC,9,7\nD,10,11\nE,40,7\n"
-const spacing_table = "until_hours,distance_m\n12,8\n48,3\n"
-const init_command = "site init --piles piles.csv --spacing spacing.csv"
-
-fn set_clock(time: Moment) {
-  move_clock(time - main_host().run_function(() => Clock.now()))
-}
-
 // Runs the scene at noon, on a machine that has the program and these files.
-fn with_files(files: [(Str, [u8])], scene: fn()) {
+pub fn with_files(files: [(Str, [u8])], scene: fn()) {
   scenarios.run(main, autostart: false, files: files, () => {
     set_clock(noon)
     scene()
   })
-}
-
-fn with_sheets(scene: fn()) {
-  with_files([("piles.csv", pile_list), ("spacing.csv", spacing_table)], scene)
-}
-
-fn with_site(scene: fn()) {
-  with_sheets(() => {
-    expect run_command(init_command) == says("set up 5 piles in 4 map squares")
-    scene()
-  })
-}
-
-data SavedPile { name: Text, x: Int, y: Int = 0, state: Text = `{"is": "planned"}` }
-
-// The JSON of a claim or a hole.
-fn saved_work(stage: Str, rig: Str, since: Str) -> Text {
-  "\{\"is\": \"{stage}\", \"rig\": \"{rig}\", \"since\": \"{since}\"}"
-}
-
-// The JSON of a pour that has no start.
-fn saved_pour(rig: Str, ended: Str) -> Text {
-  "\{\"is\": \"poured\", \"rig\": \"{rig}\", \"ended\": \"{ended}\"}"
-}
-
-// W1 is in this state, and W2 is planned 4 m from it.
-fn w1_and_w2(state: Str) -> List<SavedPile> {
-  [SavedPile { name: "W1", x: 0, state }, SavedPile { name: "W2", x: 4 }]
-}
-
-// A site as the version before `revise` saved it, written without any of the program's code. Its
-// table asks for 8 m until 12 hours, and then 5 m until `last_hours`.
-fn with_saved_site(piles: [SavedPile], last_hours: Int = 48, scene: fn()) {
-  var listed = List<Text>(), squares = Map<Text, List<Text>>()
-  for SavedPile { name, x, y, state } in piles {
-    pile = "\{\"name\": \"{name}\", \"center\": \{\"x\": {x}, \"y\": {y}}}"
-    square = "{x.floor_div(8)}_{y.floor_div(8)}"
-    squares.get_or_insert(square, []).push("\{\"pile\": {pile}, \"state\": {state}}")
-    listed.push(pile)
-  }
-
-  rows =
-    "\{\"until_hours\": 12, \"distance\": 8}, \{\"until_hours\": {last_hours}, \"distance\": 5}"
-  var files: List<(Text, Text)> = [
-    ("site/plan.json", "\{\"spacing\": \{\"rows\": [{rows}]}, \"piles\": [{listed.join(", ")}]}"),
-  ]
-
-  for square, positions in squares {
-    files.push(("site/squares/{square}.json", "\{\"positions\": [{positions.join(", ")}]}"))
-    files.push(("site/locks/{square}", ""))
-  }
-
-  var borrowed = List<(Str, [u8])>()
-  for (path, text) in files { borrowed.push((path, text.bytes)) }
-  with_files(borrowed, scene)
-}
-
-fn says(text: Str) -> CommandResult { CommandResult { stdout: "{text}\n" } }
-
-fn refuses(lines: [Text]) -> CommandResult {
-  CommandResult { exit_code: 1, stdout: "{lines.join("\n")}\n" }
-}
-
-fn complains(exit_code: Int, message: Str) -> CommandResult {
-  CommandResult { exit_code, stderr: "pileclaim: {message}\n" }
-}
-
-fn run_all(commands: [Text]) {
-  for command in commands { expect run_command("site {command}").exit_code == 0 }
-}
-
-// The first command is paused for longer than the second waits for a lock, so that one may give up.
-fn check_together(first: Str, second: Str) {
-  check_concurrent(first, second, reads: ["site status"], busy: ["try again"])
-}
-
-// The test runs once with each of the two as the command that's paused.
-fn check_both_ways(one: Str, other: Str) {
-  if each(false, true) { check_together(one, other) } else { check_together(other, one) }
 }
 
 test "every pile of a new site is clear" with scenarios {
@@ -244,14 +169,6 @@ test "nothing is claimed while a square's lock file is missing" with scenarios {
     remove_file("site/locks/1_1")
     expect run_command("site claim B --rig red")
       == complains(3, "site/locks/1_1 is missing. {remake_locks}")
-  })
-}
-
-// Runs the scene while another program holds one of the site's locks.
-fn while_locked(name: Str, scene: fn()) {
-  main_host().run_function(() => {
-    _lock = io.lock("site/locks/{name}")
-    scene()
   })
 }
 
@@ -570,21 +487,6 @@ test "every crew in a pour's zone is warned, and no other" with scenarios {
   })
 }
 
-table ReportOnB | command: Str {
-  bored         | "site bored B --rig red"
-  poured        | "site poured B --rig red --ended 2027-01-15T13:00:00Z"
-  untouched     | "site untouched B --rig red"
-  taken_over    | "site bored B --rig blue --unclaimed"
-}
-
-fn with_claim_on_b(scene: fn()) {
-  with_site(() => {
-    run_all(["claim B --rig red"])
-    set_clock(noon + 20h)
-    scene()
-  })
-}
-
 test "whatever fails, a report is recorded whole or not at all" with scenarios {
   report = each(ReportOnB.all)
   with_claim_on_b(() => check_all_or_nothing(report.command, reads: ["site status"]))
@@ -731,12 +633,6 @@ test "whatever fails, asking again for a nearby pile takes only one" with scenar
   with_site(() => check_all_or_nothing("site claim --rig red --near C", reads: ["site status"]))
 }
 
-fn status_lines(with_words: Str) -> List<Text> {
-  status = run_command("site status")
-  expect status.exit_code == 0
-  status.stdout.lines().filter(line => line.contains(with_words)).map(line => copy line)
-}
-
 test "three crews race across square boundaries, through crashes and power cuts" with scenarios {
   // Each of these is too near both of the others, and in a square of its own.
   wanted: List<Text> = ["B", "C", "D"]
@@ -780,40 +676,6 @@ test "a power cut can't bring back a claim whose ground has been given to anothe
     expect status_lines("claimed by").size <= 1
   })
 }
-
-// Kills the command just before this file operation. Returns false if it ended before that one.
-fn kill_at(operation: Int, command: Str) -> Bool {
-  (_, killed) = sim.pause_at_file_operation(
-    operation,
-    1h,
-    () => run_command(command),
-    caller => sim.kill(caller),
-  )
-
-  killed is not none
-}
-
-// The test runs once for each of the command's file operations, with a kill just before it. The
-// command has to end within `limit` operations, so that none is left out.
-fn kill_at_each_operation(command: Str, limit: Int) {
-  operation = each(1..=limit)
-  was_killed = kill_at(operation, command)
-  if operation == limit { expect not was_killed }
-}
-
-// Kills the command as soon as it has put this file in place, before it can sync the folder.
-fn kill_before_sync(command: Str, file: Str) {
-  before = read_file(file)
-  for operation in 1..=500 {
-    expect kill_at(operation, command)
-    if read_file(file) != before { return }
-  }
-
-  panic("the command never saved")
-}
-
-// The seed picks which unsynced changes survive. With 0, none does.
-fn cut_power(seed: Int) { main_host().edit_disk(disk => disk.restart(seed)) }
 
 test "a killed report can't be undone once a pile has been checked against it" with scenarios {
   is_answered = each(false, true)
@@ -1184,8 +1046,6 @@ test "corrections, and the claims between them, match the model" (
   })
 }
 
-fn says_lines(lines: [Text]) -> CommandResult { says(lines.join("\n")) }
-
 test "an older site is revised, and every later command goes by the new design" with scenarios {
   pour = saved_pour("red", "2026-03-01T08:00:00Z")
   piles = [
@@ -1282,19 +1142,6 @@ test "a new order alone is saved, and a new table sets the default reach" with s
   })
 }
 
-// This moves A, removes D, adds F in a new square, and makes the squares 10 m wide.
-const revise_command = "site revise --piles new-piles.csv --spacing new-spacing.csv"
-
-fn with_revision_ahead(scene: fn()) {
-  with_claim_on_b(() => {
-    write_file("new-piles.csv", "name,x,y\nF,-30,0\nA,-2,7\nB,7,7\nC,9,7\nE,40,7\n")
-    write_file("new-spacing.csv", "until_hours,distance_m\n24,10\n48,3\n")
-    scene()
-  })
-}
-
-fn site_files() -> Map<Text, List<u8>> { main_host().edit_disk(disk => copy disk.files) }
-
 test "a dry run, a refusal and a repeat change no file" with scenarios {
   with_revision_ahead(() => {
     write_file("spacing.csv", "until_hours,distance_m\n1,1\n")
@@ -1375,38 +1222,6 @@ test "a revision doesn't need to open another rig's lock" with scenarios {
     write_file("site/locks/rig-private", "")
     main_host().edit_disk(disk => { disk.denied = ["site/locks/rig-private"] })
     expect run_command(revise_command).exit_code == 0
-  })
-}
-
-// Gives the site to another account, and has later commands run under umask 077.
-fn give_site_away() {
-  main_host().run_function(() => {
-    for path in site_paths() {
-      file_details.chown(path, 2001, 3000)
-      file_details.chmod(path, if io.stat(path)?.kind == :folder { 0o2770 } else { 0o660 })
-    }
-
-    io.sync_tree("site")
-  })
-
-  main_host().edit_disk(disk => { disk.default_umask = 0o077 })
-}
-
-// A draft that a kill has left behind is no part of the site.
-fn site_paths() -> List<Path> {
-  var paths: List<Path> = ["site"]
-  for entry in io.walk("site", _ => true) { paths.push(entry.path) }
-  paths.filter(path => not path.display().contains("/draft-"))
-}
-
-fn expect_site_still_shared() {
-  main_host().run_function(() => {
-    for path in site_paths() {
-      found = file_details.metadata(path, follow: false) else panic("it was listed")
-      mode = if found.kind is :folder { 0o2770 } else { 0o660 }
-      name = path.display()
-      expect (name, found.user, found.group, found.mode) == (name, 2001, 3000, mode)
-    }
   })
 }
 
@@ -1697,18 +1512,6 @@ test "a pour that an older version recorded can be corrected" with scenarios {
   })
 }
 
-// B was claimed at noon and poured at five, but it's recorded as ending at seven the next morning.
-fn with_late_pour(scene: fn()) {
-  with_site(() => {
-    run_all(["claim B --rig red", "bored B --rig red"])
-    set_clock(noon + 19h)
-    run_all(["poured B --rig red --ended 2027-01-16T07:00:00Z"])
-    scene()
-  })
-}
-
-const correct_command = "site poured B --rig red --correct --ended 2027-01-15T17:00:00Z"
-
 test "a correction opens the ground at once, and one to a later end warns the crew there"
     with scenarios {
   with_late_pour(() => {
@@ -1774,9 +1577,6 @@ test "a power cut can't undo a killed correction once its ground has been claime
   })
 }
 
-const opens_ground =
-  "The time given would open the ground at once. Check the date, or add --hardened"
-
 test "a mistyped day can't harden a pile that was claimed days before it was bored" with scenarios {
   with_saved_site(w1_and_w2(saved_work("claimed", "red", "2027-01-11T08:00:00Z")), () => {
     run_all(["bored W1 --rig red"])
@@ -1841,8 +1641,6 @@ test "init points out each shared place, and a revision those that it adds to" w
 }
 
 const remake_locks = "Stop all commands, and then run revise to make the locks again. The site's current piles or table will do"
-
-fn remove_locks_folder() { main_host().run_function(() => io.remove_tree("site/locks")) }
 
 test "after the locks are cleared out, crews are told to revise, and that mends the site"
     with scenarios {
