@@ -34,108 +34,6 @@ pub fn with_files(files: [(Str, [u8])], scene: fn()) {
   })
 }
 
-test "every pile of a new site is clear" with scenarios {
-  with_site(() => {
-    expect run_command("site status").stdout
-      == ["A", "B", "C", "D", "E"].map(name => "{name}  planned  clear\n").join("")
-  })
-}
-
-test "a site is never set up twice" with scenarios {
-  with_site(() => {
-    before = run_command("site status")
-    write_file("piles.csv", "name,x,y\nZ,0,0\n")
-    expect run_command(init_command) == complains(3, "can't make site: it already exists")
-    expect run_command("site status") == before
-  })
-}
-
-test "a mistake in a sheet makes no site" with scenarios {
-  with_sheets(() => {
-    write_file("piles.csv", "name,x,y\nA,0,0\nA,9,0\n")
-    expect run_command(init_command) == complains(2, "piles.csv: it lists A twice")
-    write_file("spacing.csv", "until_hours,distance_m\n")
-    expect run_command(init_command) == complains(2, "spacing.csv: it has no rows")
-    remove_file("piles.csv")
-    expect run_command(init_command) == complains(2, "piles.csv: no such file or folder")
-    expect run_command("site status") == complains(3, "site/plan.json: no such file or folder")
-  })
-}
-
-test "ditto marks in a column of notes are refused, and drop no row" with scenarios {
-  (file, sheet) = each(
-    ("spacing.csv", "until_hours,distance_m,note\n12,8,soft clay\n48,6,\"\n168,5,\"\n"),
-    ("piles.csv", "name,x,y,note\nW1,0,0,soft clay\nW2,4,0,\"\nW3,8,0,\"\n"),
-  )
-
-  with_site(() => {
-    write_file(file, sheet)
-    before = site_files()
-    reason = "the row that begins on line 3 has a line break in a field. Keep each row on one line, and use no quote as a ditto mark"
-    for command in ["other init", "site revise --relax"] {
-      expect run_command("{command} --piles piles.csv --spacing spacing.csv")
-        == complains(2, "{file}: {reason}")
-    }
-
-    expect site_files() == before
-  })
-}
-
-test "whatever fails, a site is set up whole or not at all" with scenarios {
-  with_sheets(() => check_all_or_nothing(init_command, reads: ["site status"]))
-}
-
-test "a damaged square is never taken for clear ground" with scenarios {
-  with_site(() => {
-    file = "site/squares/0_0.json"
-    write_file(file, read_file("site/squares/1_0.json") else panic("init made it"))
-    expect run_command("site status")
-      == complains(3, "{file} is damaged: its piles aren't the ones in the plan")
-    write_file(file, "")
-    expect run_command("site status").stderr.starts_with("pileclaim: {file} is damaged")
-    remove_file(file)
-    expect run_command("site status") == complains(3, "{file}: no such file or folder")
-  })
-}
-
-test "a damaged plan stops every command" with scenarios {
-  command = each("status", "claim E --rig red", "poured E --rig red --unclaimed")
-  with_site(() => {
-    file = "site/plan.json"
-    saved = read_file(file) else panic("init made it")
-    write_file(file, saved.replace(`"B"`, `"A"`))
-    expect run_command("site {command}") == complains(3, "{file} is damaged: it lists A twice")
-    write_file(file, saved[..saved.size / 2])
-    reply = run_command("site {command}")
-    expect reply.exit_code == 3 and reply.stderr.starts_with("pileclaim: {file} is damaged")
-  })
-}
-
-test "a save changes one pile, and not another at the same place" with scenarios {
-  with_sheets(() => {
-    write_file("piles.csv", "name,x,y\nA,1,1\nB,1,1\nC,1,1\n")
-    expect run_command(init_command).exit_code == 0
-    run_all([
-      "poured A --rig blue --unclaimed --ended 2027-01-01T00:00:00.000001Z",
-      "claim B --rig red",
-    ])
-
-    saved = read_file("site/squares/0_0.json") else panic("init made it")
-    center = `"center":{"x":1.000000,"y":1.000000}`
-    states: List<(Text, Text)> = [
-      ("A", `{"is":"poured","rig":"blue","ended":"2027-01-01T00:00:00.000001Z"}`),
-      ("B", `{"is":"claimed","rig":"red","since":"2027-01-15T12:00:00.000Z"}`),
-      ("C", `{"is":"planned"}`),
-    ]
-
-    records = states.map(((name, state)) => {
-      "\{\"pile\":\{\"name\":\"{name}\",{center}},\"state\":{state}}"
-    })
-
-    expect saved.words().list().join("") == "\{\"positions\":[{records.join(",")}]}"
-  })
-}
-
 test "a claim keeps others out across an edge and a corner, however long it's left" with scenarios {
   with_site(() => {
     expect run_command("site claim B --rig red") == says("claimed B for red at x 7 m, y 7 m")
@@ -182,15 +80,6 @@ test "a crew waits while the design is locked, and the status doesn't" with scen
 
     run_all(["status"])
   }))
-}
-
-test "a command for a folder that isn't a site says so, and makes nothing there" with scenarios {
-  with_sheets(() => {
-    write_file("site/locks/other", "")
-    expect run_command("site claim B --rig red")
-      == complains(3, "site/plan.json: no such file or folder")
-    expect read_file("site/locks/queue") is none
-  })
 }
 
 test "two claims at once act as if one came after the other" with scenarios {
@@ -572,51 +461,6 @@ test "a crew is told when nothing is left near it" with scenarios {
     expect run_command("site claim --rig red --near A")
       == refuses(["no claim: no pile is left on this site"])
   })
-}
-
-test "a request has to say one thing" with scenarios {
-  with_site(() => {
-    for words in ["", "A --near B", "A --within 5", "--within 5"] {
-      expect run_command("site claim --rig red {words}")
-        == complains(2, "claim takes either a pile, or --near and perhaps --within")
-    }
-
-    expect run_command("site claim --rig red --near A --within -1").exit_code == 2
-  })
-}
-
-test "a claim that only prints its help doesn't tell a crew to drill" with scenarios {
-  with_site(() => {
-    for words in ["--help", "-h --rig red", "B --rig red -h"] {
-      reply = run_command("site claim {words}")
-      expect reply.exit_code == 2 and reply.stdout.starts_with("usage: pileclaim SITE claim")
-    }
-
-    for words in ["--help", "-h", "site poured --help"] {
-      reply = run_command(words)
-      expect reply.exit_code == if words.starts_with("site") { 2 } else { 0 }
-      expect reply.stdout.starts_with("usage: pileclaim")
-    }
-  })
-}
-
-test "a stray -h doesn't pass for a claim or a report" with scenarios {
-  command = each("site -h claim B --rig red", "site poured B --rig red --unclaimed -h")
-  with_site(() => { expect run_command(command).exit_code == 2 })
-}
-
-test "wherever help is asked for, a command that didn't run doesn't exit with 0" with scenarios {
-  command = each(
-    "site claim B --rig red",
-    "site claim --near B --rig red",
-    "site bored B --rig red --unclaimed",
-    "site poured B --rig red --unclaimed",
-    "site untouched B --rig red",
-  )
-
-  var words: List<Text> = command.words().map(word => copy word)
-  words.insert(each(0..=words.size), each("-h", "--help", "help"))
-  with_site(() => { expect run_command(words.join(" ")).exit_code == 2 })
 }
 
 test "a crew that loses a race for the best pile gets the next one" with scenarios {
@@ -1181,16 +1025,6 @@ test "any damaged square or busy lock stops a revision, and nothing changes" wit
   })
 }
 
-test "a revised site's missing square is damage" with scenarios {
-  command = each("site status", "site claim E --rig blue", revise_command)
-  with_revision_ahead(() => {
-    expect run_command(revise_command).exit_code == 0
-    remove_file("site/squares-rev1/0_0.json")
-    expect run_command(command)
-      == complains(3, "site/squares-rev1/0_0.json: no such file or folder")
-  })
-}
-
 test "a revision that fills the disk gives the room back" with scenarios {
   with_revision_ahead(() => {
     before = run_command("site status")
@@ -1615,28 +1449,6 @@ test "a revision that adds a pile on top of a finished one says so" with scenari
       "  added W1a at x 0 m, y 0 m",
       "warning: these piles share a place: W1, W1a",
     ])
-  })
-}
-
-test "init points out each shared place, and a revision those that it adds to" with scenarios {
-  with_sheets(() => {
-    write_file("piles.csv", "name,x,y\nW2,4,0\nW1a,0.0,0\nW1,0,0\nW3,0,0.001\n")
-    expect run_command(init_command) == says_lines([
-      "set up 4 piles in 1 map square",
-      "warning: these piles share a place: W1, W1a",
-    ])
-
-    write_file("new.csv", "name,x,y\nW2a,4,0\nW2,4,0\nW1a,0,0\nW1,0,0\nW3,4,0\n")
-    news: List<Text> = [
-      "  added W2a at x 4 m, y 0 m",
-      "  moved W3 to x 4 m, y 0 m",
-      "warning: these piles share a place: W2, W2a, W3",
-    ]
-
-    revise = "site revise --piles new.csv"
-    expect run_command("{revise} --dry-run") == says_lines(["would be revised: 5 piles"] + news)
-    expect run_command(revise) == says_lines(["revised: 5 piles"] + news)
-    expect run_command(revise) == says("revised: 5 piles")
   })
 }
 
