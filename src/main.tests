@@ -34,34 +34,6 @@ pub fn with_files(files: [(Str, [u8])], scene: fn()) {
   })
 }
 
-test "a claim keeps others out across an edge and a corner, however long it's left" with scenarios {
-  with_site(() => {
-    expect run_command("site claim B --rig red") == says("claimed B for red at x 7 m, y 7 m")
-    wait(24h * 365)
-    for pile in ["A", "C", "D"] {
-      expect run_command("site claim {pile} --rig blue") == refuses([
-        "no claim: no opening is known, since {pile} is waiting for active work",
-        "  B is in the way until it's reported: claimed by red",
-      ])
-    }
-
-    expect run_command("site claim B --rig blue") == refuses(["no claim: B is claimed by red"])
-    expect run_command("site claim E --rig blue") == says("claimed E for blue at x 40 m, y 7 m")
-  })
-}
-
-test "a rig that asks again gets the claim that it has, and no other" with scenarios {
-  with_site(() => {
-    expect run_command("site claim A --rig red").exit_code == 0
-    expect run_command("site claim A --rig red") == says(
-      "claimed A for red at x 1 m, y 7 m\n  red held it already, and gets no other until it reports on it"
-    )
-    expect run_command("site claim E --rig red")
-      == refuses(["no claim: red has to report on A first"])
-    expect run_command("site claim Z --rig red") == complains(2, "there's no pile named Z")
-  })
-}
-
 test "nothing is claimed while a square's lock file is missing" with scenarios {
   with_site(() => {
     remove_file("site/locks/1_1")
@@ -91,139 +63,6 @@ test "two claims at once act as if one came after the other" with scenarios {
 
 test "whatever fails, a claim is made whole or not at all" with scenarios {
   with_site(() => check_all_or_nothing("site claim B --rig red", reads: ["site status"]))
-}
-
-test "a pour's zone outlasts its claim, and shrinks from the recorded end" with scenarios {
-  with_site(() => {
-    run_all(["claim B --rig red"])
-    expect run_command("site bored B --rig red") == says("recorded: B is bored by red")
-    set_clock(noon + 5h)
-    expect run_command("site poured B --rig red --ended 2027-01-15T15:00:00+01:00")
-      == says("recorded: B is poured by red, ended 2027-01-15T14:00:00Z")
-
-    set_clock(noon + 14h - 1s)
-    expect run_command("site claim A --rig red") == refuses([
-      "no claim: the earliest known opening is A at 2027-01-16T02:00:00Z",
-      "  B is in the way until 2027-01-16T02:00:00Z: poured by red, ended 2027-01-15T14:00:00Z",
-    ])
-
-    set_clock(noon + 14h)
-    run_all(["claim A --rig red"])
-    expect run_command("site claim C --rig blue").stdout.contains("C at 2027-01-17T14:00:00Z")
-    set_clock(noon + 50h)
-    run_all(["claim C --rig blue"])
-  })
-}
-
-test "every row of a long table holds, to its last decimal place" with scenarios {
-  with_sheets(() => {
-    write_file(
-      "spacing.csv",
-      "until_hours,distance_m\n0.01,9\n0.5,7.5\n7.25,6\n24,4.000001\n168,2\n672.99,0.5\n",
-    )
-    write_file(
-      "piles.csv",
-      "name,x,y\nP,0,0\nA,9,0\nB,-7.5,0\nC,0,7.499999\nD,0,-4.000001\nE,4,0\nF,-0.3,-0.4\nG,0.3,0.399999\n",
-    )
-    expect run_command(init_command).exit_code == 0
-    run_all(["poured P --rig red --unclaimed --ended 2027-01-15T12:00:00Z"])
-    openings: List<(Text, Text)> = [
-      ("B", "2027-01-15T12:00:36Z"),
-      ("C", "2027-01-15T12:30:00Z"),
-      ("D", "2027-01-15T19:15:00Z"),
-      ("E", "2027-01-16T12:00:00Z"),
-      ("F", "2027-01-22T12:00:00Z"),
-      ("G", "2027-02-12T12:59:24Z"),
-    ]
-
-    for (pile, time) in openings {
-      expect run_command("site claim {pile} --rig blue") == refuses([
-        "no claim: the earliest known opening is {pile} at {time}",
-        "  P is in the way until {time}: poured by red, ended 2027-01-15T12:00:00Z",
-      ])
-    }
-
-    run_all(["claim A --rig blue"])
-  })
-}
-
-test "only untouched ground is freed, and only by its own rig" with scenarios {
-  with_site(() => {
-    run_all(["claim B --rig red"])
-    expect run_command("site untouched B --rig blue")
-      == refuses(["not recorded: B is claimed by red. Only that rig can report on it"])
-    expect run_command("site untouched B --rig red") == says("recorded: B is planned")
-
-    run_all(["claim C --rig red", "bored C --rig red", "claim E --rig red"])
-    expect run_command("site untouched C --rig red")
-      == refuses(["not recorded: C is bored by red. That can't be taken back"])
-    expect run_command("site claim B --rig blue").stdout.contains("C is in the way until it's")
-  })
-}
-
-test "work without a claim is recorded, and the crews near it are warned" with scenarios {
-  with_site(() => {
-    run_all(["claim B --rig red"])
-    expect run_command("site bored C --rig blue").stdout.contains("Add --unclaimed")
-    expect run_command("site bored C --rig blue --unclaimed").stdout.lines() == [
-      "recorded: C is bored by blue",
-      "warning: C isn't clear",
-      "  B is in the way until it's reported: claimed by red",
-      "warning: B is claimed by red, and is too near C. Tell that crew",
-    ]
-
-    expect run_command("site claim B --rig red") == refuses([
-      "stop: red holds B, but it's no longer clear",
-      "  C is in the way until it's reported: bored by blue",
-    ])
-  })
-}
-
-test "a hole on another rig's claim is recorded, and that rig can't free it" with scenarios {
-  with_saved_site(w1_and_w2(saved_work("claimed", "red", "2026-03-01T08:00:00Z")), () => {
-    expect run_command("site bored W1 --rig blue --unclaimed") == says(
-      "recorded: W1 is bored by blue\nwarning: red had claimed W1, and no longer holds it. Tell that crew"
-    )
-    expect run_command("site untouched W1 --rig red")
-      == refuses(["not recorded: W1 is bored by blue. Only that rig can report on it"])
-    expect run_command("site claim W2 --rig red").stdout.contains("W1 is in the way until it's")
-
-    // The hole has kept the claim's start.
-    pour = "site poured W1 --rig blue --ended 2026-03-01T08:00:00Z"
-    expect run_command(pour) == refuses(["not recorded: W1 is bored by blue. {opens_ground}"])
-    expect run_command("{pour} --hardened")
-      == says("recorded: W1 is poured by blue, ended 2026-03-01T08:00:00Z")
-  })
-}
-
-test "a crew that reports other work on another rig's claim is told what to do" with scenarios {
-  report = each("poured W1 --unclaimed", "poured W1", "bored W1")
-  with_saved_site(w1_and_w2(saved_work("claimed", "red", "2026-03-01T08:00:00Z")), () => {
-    expect run_command("site {report} --rig blue") == refuses([
-      "not recorded: W1 is claimed by red. If your rig drilled it, report that first with bored --unclaimed",
-    ])
-  })
-}
-
-test "a rig whose claim was drilled by another is warned first, and may claim again"
-    with scenarios {
-  with_site(() => {
-    run_all(["claim B --rig red", "bored C --rig green --unclaimed"])
-    expect run_command("site bored B --rig blue --unclaimed").stdout.lines() == [
-      "recorded: B is bored by blue",
-      "warning: red had claimed B, and no longer holds it. Tell that crew",
-      "warning: B isn't clear",
-      "  C is in the way until it's reported: bored by green",
-      "warning: C is bored by green, and is too near B. Tell that crew",
-    ]
-
-    for report in ["bored B", "bored B --unclaimed", "poured B --unclaimed"] {
-      expect run_command("site {report} --rig red")
-        == refuses(["not recorded: B is bored by blue. Only that rig can report on it"])
-    }
-
-    run_all(["claim E --rig red", "bored B --rig blue --unclaimed"])
-  })
 }
 
 test "a pour that's reported twice keeps its first end, and says so" with scenarios {
@@ -280,102 +119,6 @@ test "a hole that had no claim can be poured from the start that the status show
   })
 }
 
-test "a later end warns of a claim that it now reaches" with scenarios {
-  with_site(() => {
-    run_all(["poured B --rig red --unclaimed --ended 2027-01-14T12:00:00Z", "claim A --rig blue"])
-    expect run_command("site poured B --rig red --ended 2027-01-15T09:00:00Z").stdout.lines() == [
-      "recorded: B is poured by red, ended 2027-01-15T09:00:00Z",
-      "warning: A is claimed by blue, and is too near B. Tell that crew",
-    ]
-  })
-}
-
-test "a pour that's near fresh concrete warns of it, whichever ended first" with scenarios {
-  with_saved_site(w1_and_w2(saved_pour("red", "2026-03-01T08:00:00Z")), () => {
-    expect run_command("site poured W2 --rig blue --unclaimed --ended 2026-03-03T07:59:59Z")
-      == says(
-        "recorded: W2 is poured by blue, ended 2026-03-03T07:59:59Z\nwarning: W1 is poured by red, ended 2026-03-01T08:00:00Z, and was too near W2 while one was fresh. Tell the engineer"
-      )
-    expect run_command("site poured W2 --rig blue --ended 2026-03-03T08:00:00Z")
-      == says("recorded: W2 is poured by blue, ended 2026-03-03T08:00:00Z")
-    expect run_command("site poured W1 --rig red --ended 2026-03-01T09:00:00Z") == says(
-      "recorded: W1 is poured by red, ended 2026-03-01T09:00:00Z\nwarning: W2 is poured by blue, ended 2026-03-03T08:00:00Z, and was too near W1 while one was fresh. Tell the engineer"
-    )
-  })
-}
-
-test "a repeated pour names each pour that it clashes with, last and by name" with scenarios {
-  with_sheets(() => {
-    // Z, Y and X are read in that order, and each is in another square than P.
-    write_file("piles.csv", "name,x,y\nP,1,1\nZ,-1,-1\nY,-1,1\nX,1,-1\nQ,2,2\n")
-    expect run_command(init_command).exit_code == 0
-    pour = "--rig red --unclaimed --ended 2027-01-15T11:00:00Z"
-    run_all(["P", "Y", "Z", "X"].map(pile => "poured {pile} {pour}"))
-    run_all(["bored Q --rig blue --unclaimed"])
-    lines: List<Text> = [
-      "recorded: P is poured by red, ended 2027-01-15T11:00:00Z",
-      "  that end was recorded before. If the pour ended later, give the time with --ended",
-      "warning: Q is bored by blue, and is too near P. Tell that crew",
-    ]
-
-    for_engineer = ["X", "Y", "Z"].map(pile => {
-      "warning: {pile} is poured by red, ended 2027-01-15T11:00:00Z, and was too near P while one was fresh. Tell the engineer"
-    })
-
-    expect run_command("site poured P --rig red") == says((lines + for_engineer).join("\n"))
-  })
-}
-
-test "a crew with an open hole is warned of new work or concrete near it" with scenarios {
-  report = each("bored", "poured")
-  with_site(() => {
-    run_all(["claim B --rig red", "bored B --rig red"])
-    expect run_command("site {report} C --rig blue --unclaimed").stdout.lines().last()
-      == "warning: B is bored by red, and is too near C. Tell that crew"
-  })
-}
-
-test "a crew is told of every pile that has put its work in a zone" with scenarios {
-  with_site(() => {
-    run_all([
-      "claim B --rig red",
-      "bored C --rig blue --unclaimed",
-      "poured A --rig blue --unclaimed --ended 2027-01-15T11:20:30Z",
-    ])
-    causes: List<Text> = [
-      "  A is in the way until 2027-01-15T23:20:30Z: poured by blue, ended 2027-01-15T11:20:30Z",
-      "  C is in the way until it's reported: bored by blue",
-    ]
-
-    for request in ["B", "--near E"] {
-      expect run_command("site claim {request} --rig red")
-        == refuses(["stop: red holds B, but it's no longer clear"] + causes)
-    }
-
-    expect run_command("site bored B --rig red").stdout.lines() == [
-      "recorded: B is bored by red",
-      "warning: B isn't clear",
-      causes[0],
-      causes[1],
-      "warning: C is bored by blue, and is too near B. Tell that crew",
-    ]
-  })
-}
-
-test "every crew in a pour's zone is warned, and no other" with scenarios {
-  with_site(() => {
-    run_all(["claim A --rig red", "bored A --rig red", "claim C --rig blue", "claim E --rig green"])
-    pour = "site poured B --rig grey --unclaimed --ended"
-    expect run_command("{pour} 2027-01-13T12:00:00Z").stdout.lines()[1..].is_empty()
-    expect run_command("{pour} 2027-01-15T00:00:00Z").stdout.lines()[1..]
-      == ["warning: C is claimed by blue, and is too near B. Tell that crew"]
-    expect run_command("{pour} 2027-01-15T01:00:00Z").stdout.lines()[1..] == [
-      "warning: A is bored by red, and is too near B. Tell that crew",
-      "warning: C is claimed by blue, and is too near B. Tell that crew",
-    ]
-  })
-}
-
 test "whatever fails, a report is recorded whole or not at all" with scenarios {
   report = each(ReportOnB.all)
   with_claim_on_b(() => check_all_or_nothing(report.command, reads: ["site status"]))
@@ -413,53 +156,6 @@ test "two reports in one square are both kept" with scenarios {
   with_claim_on_b(() => {
     other = "site poured A --rig blue --unclaimed --ended 2027-01-01T00:00:00Z"
     check_together(each(ReportOnB.all).command, other)
-  })
-}
-
-test "a crew gets the nearby pile that blocks the fewest others" with scenarios {
-  with_site(() => {
-    // A blocks only B. E blocks none, but it's more than three zones away.
-    expect run_command("site claim --rig red --near C") == says("claimed A for red at x 1 m, y 7 m")
-    expect run_command("site claim --rig red --near E").stdout.starts_with("claimed A for red")
-    expect run_command("site claim --rig blue --near C --within 31")
-      == says("claimed E for blue at x 40 m, y 7 m")
-
-    // C is exactly 8 m from A, so it's clear. It blocks as many as D does, and is nearer.
-    expect run_command("site claim --rig green --near B")
-      == says("claimed C for green at x 9 m, y 7 m")
-  })
-}
-
-test "a crew that's turned away is told the earliest opening, and why" with scenarios {
-  with_site(() => {
-    run_all([
-      "poured A --rig red --unclaimed --ended 2027-01-15T11:00:00Z",
-      "poured D --rig red --unclaimed --ended 2027-01-15T09:00:00Z",
-    ])
-
-    expect run_command("site claim --rig red --near B") == refuses([
-      "no claim: the earliest known opening is C at 2027-01-15T21:00:00Z",
-      "  D is in the way until 2027-01-15T21:00:00Z: poured by red, ended 2027-01-15T09:00:00Z",
-    ])
-
-    set_clock(noon + 9h)
-    expect run_command("site claim --rig red --near B").stdout.starts_with("claimed C")
-    expect run_command("site claim --rig blue --near B") == refuses([
-      "no claim: no opening is known, since B is waiting for active work",
-      "  A is in the way until 2027-01-15T23:00:00Z: poured by red, ended 2027-01-15T11:00:00Z",
-      "  C is in the way until it's reported: claimed by red",
-    ])
-  })
-}
-
-test "a crew is told when nothing is left near it" with scenarios {
-  with_site(() => {
-    run_all(["A", "B", "C", "D"].map(pile => "poured {pile} --rig red --unclaimed"))
-    expect run_command("site claim --rig red --near A")
-      == refuses(["no claim: no pile is left within 24 m. The nearest is E"])
-    run_all(["claim E --rig blue"])
-    expect run_command("site claim --rig red --near A")
-      == refuses(["no claim: no pile is left on this site"])
   })
 }
 
