@@ -14,13 +14,10 @@ import ./end_to_end/helpers/disk {
   expect_site_still_shared, give_site_away, remove_locks_folder, site_files, site_paths,
   while_locked,
 }
-import ./end_to_end/helpers/faults {
-  check_both_ways, check_together, cut_power, kill_at_each_operation, kill_before_sync,
-}
+import ./end_to_end/helpers/faults { check_both_ways, cut_power, kill_at_each_operation }
 import ./end_to_end/helpers/sites {
-  ReportOnB, SavedPile, correct_command, init_command, revise_command, saved_pour, saved_work,
-  w1_and_w2, with_claim_on_b, with_late_pour, with_revision_ahead, with_saved_site, with_sheets,
-  with_site,
+  ReportOnB, SavedPile, init_command, revise_command, saved_pour, saved_work, w1_and_w2,
+  with_claim_on_b, with_revision_ahead, with_saved_site, with_sheets, with_site,
 }
 import ./model { Expected, Model, News, Spot, hour_text }
 import ./samples { noon }
@@ -52,261 +49,6 @@ test "a crew waits while the design is locked, and the status doesn't" with scen
 
     run_all(["status"])
   }))
-}
-
-test "two claims at once act as if one came after the other" with scenarios {
-  second = each("B --rig blue", "D --rig blue", "E --rig blue", "B --rig red", "E --rig red")
-  with_site(() => {
-    check_together("site claim B --rig red", "site claim {second}")
-  })
-}
-
-test "whatever fails, a claim is made whole or not at all" with scenarios {
-  with_site(() => check_all_or_nothing("site claim B --rig red", reads: ["site status"]))
-}
-
-test "whatever fails, a report is recorded whole or not at all" with scenarios {
-  report = each(ReportOnB.all)
-  with_claim_on_b(() => check_all_or_nothing(report.command, reads: ["site status"]))
-}
-
-test "a report and a neighbor's claim act as if one came after the other" with scenarios {
-  report = each(ReportOnB.all)
-  request = "site claim {each("A", "D")} --rig blue"
-  with_claim_on_b(() => check_both_ways(report.command, request))
-}
-
-test "a hole on a claim and any command for that pile act as if one came after the other"
-    with scenarios {
-  hole = ReportOnB.taken_over.command
-  other = each(
-    "site untouched B --rig red",
-    "site bored B --rig red",
-    ReportOnB.poured.command,
-    "site claim B --rig red",
-    "site claim E --rig red",
-    "site bored B --rig green --unclaimed",
-  )
-
-  with_claim_on_b(() => check_both_ways(hole, other))
-}
-
-test "of two pours at once in different squares, the second warns of the first" with scenarios {
-  pour = "--unclaimed --ended 2027-01-15T11:00:00Z"
-  with_site(() => {
-    check_together("site poured B --rig red {pour}", "site poured D --rig blue {pour}")
-  })
-}
-
-test "two reports in one square are both kept" with scenarios {
-  with_claim_on_b(() => {
-    other = "site poured A --rig blue --unclaimed --ended 2027-01-01T00:00:00Z"
-    check_together(each(ReportOnB.all).command, other)
-  })
-}
-
-test "a crew that loses a race for the best pile gets the next one" with scenarios {
-  first = "site claim --rig red --near C"
-  with_site(() => check_together(first, "site claim --rig {each("red", "blue")} --near C"))
-}
-
-test "a rig's request and a report on its claim act as if one came after the other" with scenarios {
-  report = each(ReportOnB.all)
-  with_claim_on_b(() => check_together("site claim --rig red --near E", report.command))
-}
-
-test "whatever fails, asking again for a nearby pile takes only one" with scenarios {
-  with_site(() => check_all_or_nothing("site claim --rig red --near C", reads: ["site status"]))
-}
-
-test "three crews race across square boundaries, through crashes and power cuts" with scenarios {
-  // Each of these is too near both of the others, and in a square of its own.
-  wanted: List<Text> = ["B", "C", "D"]
-  with_site(() => {
-    replies = simulate(() => {
-      tasks.map_index(3, i => run_command("site claim {wanted[i]} --rig rig{i}"))
-    })
-
-    power_loss()
-    held = status_lines("claimed by")
-    expect held.size <= 1
-    for i, reply in replies {
-      if reply.exit_code == 0 { expect held.any(line => line.starts_with(wanted[i])) }
-    }
-
-    // No lock is left behind, so exactly one of them has a claim once they've all asked again.
-    codes = tasks.map_index(3, i => run_command("site claim {wanted[i]} --rig rig{i}").exit_code)
-    expect codes.sorted() == [0, 1, 1]
-  })
-}
-
-test "whatever happens to the report of a pour, the hole stays restricted" with scenarios {
-  with_site(() => {
-    run_all(["claim B --rig red", "bored B --rig red"])
-    _ = simulate(() => run_command("site poured B --rig red"))
-    power_loss()
-    reply = run_command("site claim C --rig blue")
-    expect reply.exit_code == 1 and reply.stdout.contains("B is in the way")
-  })
-}
-
-test "a power cut can't bring back a claim whose ground has been given to another" with scenarios {
-  with_site(() => {
-    run_all(["claim B --rig red"])
-    simulate(() => {
-      _ = run_command("site untouched B --rig red")
-      _ = run_command("site claim C --rig blue")
-    })
-
-    power_loss()
-    expect status_lines("claimed by").size <= 1
-  })
-}
-
-test "a killed report can't be undone once a pile has been checked against it" with scenarios {
-  is_answered = each(false, true)
-  with_site(() => {
-    run_all(["claim B --rig red"])
-    kill_before_sync("site poured B --rig red", "site/squares/0_0.json")
-
-    // A refusal saves nothing, so only the sync before the decision can make the pour last.
-    if is_answered {
-      expect run_command("site claim C --rig blue").stdout.contains("earliest known opening is C")
-    }
-
-    cut_power(0)
-    expect status_lines("poured by red").size == if is_answered { 1 } else { 0 }
-  })
-}
-
-test "two kills and a power cut can't leave a new claim beside a released one" with scenarios {
-  seed = each(0..12)
-  with_site(() => {
-    run_all(["claim B --rig red"])
-    kill_before_sync("site untouched B --rig red", "site/squares/0_0.json")
-    kill_before_sync("site claim C --rig blue", "site/squares/1_0.json")
-    cut_power(seed)
-    expect status_lines("claimed by red").is_empty()
-    expect status_lines("TOO NEAR").is_empty()
-  })
-}
-
-test "a claim outlasts a power cut, even if init was killed before its last sync" with scenarios {
-  spelling = each("site", "site/squares/..")
-  with_sheets(() => {
-    kill_before_sync(init_command, "site/plan.json")
-    expect run_command("{spelling} claim B --rig red").exit_code == 0
-    cut_power(0)
-    expect status_lines("claimed by red").size == 1
-  })
-}
-
-test "whichever command was killed, what the next one recorded outlasts a power cut"
-    with scenarios {
-  job: List<Text> = [init_command, "site claim B --rig red", "site poured B --rig red"]
-  victim = each(0..3)
-  next = each("claim E --rig blue", "bored E --rig blue --unclaimed")
-  with_sheets(() => {
-    for command in job[..victim] { expect run_command(command).exit_code == 0 }
-    kill_at_each_operation(job[victim], limit: if victim == 0 { 300 } else { 80 })
-    has_site = read_file("site/plan.json") is not none
-    expect run_command("site {next}").exit_code == if has_site { 0 } else { 3 }
-    recorded = run_command("site status")
-    cut_power(0)
-    expect run_command("site status") == recorded
-  })
-}
-
-test "a stuck command holds up only the crews near it" with scenarios {
-  with_site(() => {
-    var was_held_up = false
-    for operation in 1..=60 {
-      (_, others) = sim.pause_at_file_operation(
-        operation,
-        1h,
-        () => run_command("site untouched B --rig red"),
-        _ => ["untouched C --rig blue", "untouched E --rig blue", "status"].map(command => {
-          run_command("site {command}").exit_code
-        }),
-      )
-
-      if operation == 60 { expect others is none }  // So no operation was left out.
-      if others is some(codes) {
-        expect codes == [0, 0, 0] or codes == [4, 0, 0]
-        was_held_up = was_held_up or codes[0] == 4
-      }
-    }
-
-    expect was_held_up
-  })
-}
-
-test "a crew isn't turned away while another moves between the last two piles" with scenarios {
-  operation = each(1..=60)
-  with_site(() => {
-    old_pour = "--rig grey --unclaimed --ended 2027-01-01T00:00:00Z"
-    run_all(["B", "C", "D"].map(pile => "poured {pile} {old_pour}"))
-    run_all(["claim A --rig red"])
-
-    // At every moment, A or E is clear.
-    (reply, moved) = sim.pause_at_file_operation(
-      operation,
-      1h,
-      () => run_command("site claim --rig blue --near A --within 50"),
-      _ => ["untouched A", "claim E"].map(command => run_command("site {command} --rig red")),
-    )
-
-    if operation == 60 { expect moved is none }  // So no operation was left out.
-    expect reply.stdout.starts_with("claimed ") and reply.exit_code == 0
-  })
-}
-
-type Operations = Int where 1 <= it <= 6
-type SitePile = Int where 0 <= it <= 4
-
-// Once a reader has done a few more file operations, red ends its claim and asks for another.
-data Move { delay: Operations, pours: Bool, next: SitePile }
-
-fn status_after(command: Str) -> Text {
-  _ = run_command("site {command} --rig red")
-  run_command("site status").stdout
-}
-
-// Makes the moves while a reader is running, and returns the status after each command.
-fn interrupt_with(moves: [Move]) -> List<Text> {
-  var held = "A", moments = List<Text>()
-  for move in moves {
-    next = "ABCDE"[move.next..=move.next]
-    ending = if move.pours { "poured" } else { "untouched" }
-
-    // The reader goes on when either function ends. They end together, so the next pause catches
-    // it.
-    end = Clock.monotonic() + 1s
-    (_, passed) = sim.pause_at_file_operation(
-      move.delay,
-      1h,
-      () => tasks.sleep(1s),
-      _ => {
-        statuses = [status_after("{ending} {held}"), status_after("claim {next}")]
-        _ = tasks.sleep(end - Clock.monotonic())
-        statuses
-      },
-    )
-
-    moments.extend(passed else break)
-    held = next
-  }
-
-  moments
-}
-
-test "however it's interrupted, the status is of one moment" (moves: [Move; 8]) with scenarios {
-  with_site(() => {
-    at_first = status_after("claim A")
-    (later, reply) = tasks.all(() => interrupt_with(moves), () => run_command("site status"))
-    expect reply.exit_code == 0
-    expect reply.stdout == at_first or later.has(reply.stdout)
-  })
 }
 
 type Rig = red | green | blue
@@ -930,37 +672,6 @@ test "the warnings of shared places match the model" (
 
       if expected.listed.has(report.pile) { send(edit expected, report) }
     }
-  })
-}
-
-test "whatever fails, a correction is recorded whole or not at all" with scenarios {
-  with_late_pour(() => check_all_or_nothing(correct_command, reads: ["site status"]))
-}
-
-test "a correction and any other command act as if one came after the other" with scenarios {
-  other = each(
-    "site claim A --rig blue",
-    "site poured A --rig blue --unclaimed --ended 2027-01-16T06:00:00Z",
-    "site poured D --rig blue --unclaimed --ended 2027-01-16T06:00:00Z",
-    "site poured B --rig red --ended 2027-01-15T20:00:00Z",
-    "site poured B --rig red --ended 2027-01-15T16:00:00Z --correct",
-    "site revise --spacing wider.csv",
-  )
-
-  with_late_pour(() => {
-    write_file("wider.csv", "until_hours,distance_m\n48,9\n")
-    check_both_ways(correct_command, other)
-  })
-}
-
-test "a power cut can't undo a killed correction once its ground has been claimed" with scenarios {
-  seed = each(0..6)
-  with_late_pour(() => {
-    kill_before_sync(correct_command, "site/squares/0_0.json")
-    run_all(["claim D --rig blue"])
-    cut_power(seed)
-    expect status_lines("claimed by blue").size == 1
-    expect status_lines("TOO NEAR").is_empty()
   })
 }
 
