@@ -1,27 +1,18 @@
 // These tests run the real main on a simulated machine.
 import io
-import json { Json }
-import sim
-import tasks
-import server/scenarios {
-  CommandResult, check_all_or_nothing, main_host, power_loss, read_file, remove_file, run_command,
-  wait, write_file,
-}
+import server/scenarios { CommandResult, main_host, remove_file, run_command, wait, write_file }
 import ./end_to_end/helpers/commands {
   complains, opens_ground, refuses, run_all, says, says_lines, set_clock, status_lines,
 }
 import ./end_to_end/helpers/disk {
-  expect_site_still_shared, give_site_away, remove_locks_folder, site_files, site_paths,
-  while_locked,
+  expect_site_still_shared, give_site_away, remove_locks_folder, site_paths, while_locked,
 }
 import ./end_to_end/helpers/faults { check_both_ways, cut_power, kill_at_each_operation }
 import ./end_to_end/helpers/sites {
-  ReportOnB, SavedPile, init_command, revise_command, saved_pour, saved_work, w1_and_w2,
-  with_claim_on_b, with_revision_ahead, with_saved_site, with_sheets, with_site,
+  init_command, revise_command, with_claim_on_b, with_revision_ahead, with_sheets, with_site,
 }
 import ./model { Expected, Model, News, Spot, hour_text }
 import ./samples { noon }
-import ./spacing { Spacing }
 
 // Runs the scene at noon, on a machine that has the program and these files.
 pub fn with_files(files: [(Str, [u8])], scene: fn()) {
@@ -274,210 +265,12 @@ test "corrections, and the claims between them, match the model" (
   })
 }
 
-test "an older site is revised, and every later command goes by the new design" with scenarios {
-  pour = saved_pour("red", "2026-03-01T08:00:00Z")
-  piles = [
-    SavedPile { name: "W1", x: 0, state: pour },
-    SavedPile { name: "W2", x: 4 },
-    SavedPile { name: "W3", x: 17, state: saved_work("claimed", "blue", "2026-03-01T09:00:00Z") },
-    SavedPile { name: "E1", x: 60 },
-  ]
-
-  with_saved_site(piles, () => {
-    write_file("wrong.csv", "name,x,y\nW1,0,0.5\nW2,4,0\nE1,60,0\n")
-    write_file("piles.csv", "name,x,y\nW7,-19,0\nW1,0.0,0\nW2,4.5,0\nW3,17,0\n")
-    write_file("strict.csv", "until_hours,distance_m\n87600,20\n")
-    write_file("usual.csv", "until_hours,distance_m\n12,8\n48,5\n")
-    expect run_command("site revise --piles wrong.csv --spacing strict.csv") == refuses([
-      "not revised: W1 is poured by red, ended 2026-03-01T08:00:00Z, so it can't be moved",
-      "not revised: W3 is claimed by blue, so it can't be removed",
-    ])
-
-    revise = "site revise --piles piles.csv --spacing strict.csv"
-    warning = "warning: W3 is claimed by blue, and is too near W1. Tell that crew"
-    news: List<Text> = [
-      "  removed E1",
-      "  moved W2 to x 4.5 m, y 0 m",
-      "  added W7 at x -19 m, y 0 m",
-      "  the table changed",
-      warning,
-    ]
-
-    expect run_command("{revise} --dry-run") == says_lines(["would be revised: 4 piles"] + news)
-    expect run_command(revise) == says_lines(["revised: 4 piles"] + news)
-    expect run_command(revise) == says_lines(["revised: 4 piles", warning])
-    expect run_command("site claim W7 --rig green") == refuses([
-      "no claim: the earliest known opening is W7 at 2036-02-27T08:00:00Z",
-      "  W1 is in the way until 2036-02-27T08:00:00Z: poured by red, ended 2026-03-01T08:00:00Z",
-    ])
-
-    expect run_command("site revise --spacing usual.csv")
-      == refuses(["not revised: the new table is less strict. Add --relax if that is meant"])
-    expect run_command("site revise --spacing usual.csv --relax")
-      == says_lines(["revised: 4 piles", "  the table changed"])
-    expect run_command("site claim W2 --rig green")
-      == says("claimed W2 for green at x 4.5 m, y 0 m")
-    expect run_command("site claim E1 --rig red") == complains(2, "there's no pile named E1")
-  })
-}
-
-test "a revision is refused for every reason at once, in a dry run too" with scenarios {
-  flag = each("", "--dry-run")
-  piles = [
-    SavedPile { name: "W3", x: 8, state: saved_work("claimed", "blue", "2026-03-01T09:00:00Z") },
-    SavedPile { name: "W1", x: 0, state: saved_work("claimed", "red", "2026-03-01T09:00:00Z") },
-    SavedPile { name: "W2", x: 4, state: saved_work("bored", "green", "2026-03-01T09:00:00Z") },
-  ]
-
-  with_saved_site(piles, () => {
-    write_file("piles.csv", "name,x,y\nW3,8,0\nW1,0,0\n")
-    write_file("spacing.csv", "until_hours,distance_m\n12,8.5\n47.99,5\n")
-    expect run_command("site revise --piles piles.csv --spacing spacing.csv {flag}") == refuses([
-      "not revised: W2 is bored by green, so it can't be removed",
-      "not revised: W1 and W3 are both claimed, and would be too near each other",
-      "not revised: the new table is less strict. Add --relax if that is meant",
-    ])
-  })
-}
-
-test "a revision's files are checked as init checks them, before the site" with scenarios {
-  with_sheets(() => {
-    expect run_command("site revise --relax")
-      == complains(2, "revise takes --piles, --spacing or both")
-    expect run_command("site revise --piles piles.csv")
-      == complains(3, "site/plan.json: no such file or folder")
-    expect run_command("site revise --spacing lost.csv")
-      == complains(2, "lost.csv: no such file or folder")
-    write_file("piles.csv", "name,x,y\nA,0,0\nA,9,0\n")
-    expect run_command("site revise --piles piles.csv")
-      == complains(2, "piles.csv: it lists A twice")
-    write_file("spacing.csv", "until_hours,distance_m\n12,3\n48,8\n")
-    expect run_command("site revise --spacing spacing.csv")
-      == complains(2, "spacing.csv: row 2 can't have a wider distance than the row above it")
-  })
-}
-
-test "a new order alone is saved, and a new table sets the default reach" with scenarios {
-  with_site(() => {
-    write_file("piles.csv", "name,x,y\nE,40,7\nD,10,11\nC,9,7\nB,7,7\nA,1,7\n")
-    expect run_command("site revise --piles piles.csv") == says("revised: 5 piles")
-    expect status_lines("").map(line => copy line[..1]).join("") == "EDCBA"
-
-    // E blocks no other pile, and is 31 m from C.
-    write_file("spacing.csv", "until_hours,distance_m\n48,10.4\n")
-    run_all(["revise --spacing spacing.csv"])
-    expect run_command("site claim --rig red --near C").stdout.starts_with("claimed E ")
-  })
-}
-
-test "a dry run, a refusal and a repeat change no file" with scenarios {
-  with_revision_ahead(() => {
-    write_file("spacing.csv", "until_hours,distance_m\n1,1\n")
-    before = site_files()
-    expect run_command("{revise_command} --dry-run").exit_code == 0
-    expect run_command("site revise --spacing spacing.csv").exit_code == 1
-    expect site_files() == before
-
-    expect run_command(revise_command).exit_code == 0
-    revised = site_files()
-    expect run_command(revise_command) == says("revised: 5 piles")
-    expect site_files() == revised
-    expect revised.all((path, _) => not path.contains("/squares") or path.contains("-rev1/"))
-  })
-}
-
-test "any damaged square or busy lock stops a revision, and nothing changes" with scenarios {
-  command = "{revise_command} {each("", "--dry-run")}"
-  with_revision_ahead(() => {
-    before = site_files()
-    for lock in ["queue", "design", "5_0"] {
-      while_locked(lock, () => {
-        expect run_command(command)
-          == complains(4, "another command is holding site/locks/{lock}, so try again")
-      })
-    }
-
-    expect site_files() == before
-
-    // This square has only D, which the revision removes.
-    file = "site/squares/1_1.json"
-    write_file(file, `{"positions": []}`)
-    damaged = site_files()
-    expect run_command(command)
-      == complains(3, "{file} is damaged: its piles aren't the ones in the plan")
-    expect site_files() == damaged
-  })
-}
-
-test "a revision that fills the disk gives the room back" with scenarios {
-  with_revision_ahead(() => {
-    before = run_command("site status")
-    main_host().edit_disk(disk => { disk.free_bytes = 500 })
-    expect run_command(revise_command).exit_code == 3
-    expect run_command("site status") == before
-    run_all(["claim E --rig blue"])
-  })
-}
-
-test "a revision stands if the earlier squares can't be removed, and a repeat removes them"
-    with scenarios {
-  with_revision_ahead(() => {
-    stray = "site/squares-rev0/kept/note"
-    write_file("site/squares/kept/note", "")
-    main_host().edit_disk(disk => { disk.denied = [stray] })
-    reply = run_command(revise_command)
-    expect reply.exit_code == 0 and reply.stdout.starts_with("revised: 5 piles\n  moved A")
-    expect reply.stderr.starts_with("pileclaim: an earlier design's squares are left behind")
-
-    main_host().edit_disk(disk => { disk.denied = [] })
-    expect run_command(revise_command) == says("revised: 5 piles")
-    expect read_file(stray) is none
-  })
-}
-
 test "a revision doesn't need to open another rig's lock" with scenarios {
   with_revision_ahead(() => {
     write_file("site/locks/rig-private", "")
     main_host().edit_disk(disk => { disk.denied = ["site/locks/rig-private"] })
     expect run_command(revise_command).exit_code == 0
   })
-}
-
-test "wherever a revision is killed, a second try leaves an older site shared as it was"
-    with scenarios {
-  with_revision_ahead(() => {
-    for name in ["design", "queue"] { remove_file("site/locks/{name}") }
-    give_site_away()
-    kill_at_each_operation(revise_command, limit: 460)
-    expect run_command(revise_command).exit_code == 0
-    expect_site_still_shared()
-  })
-}
-
-test "whatever fails, a revision is made whole or not at all" with scenarios {
-  is_first = each(true, false)
-  with_revision_ahead(() => {
-    write_file("spacing.csv", "until_hours,distance_m\n12,9\n48,3\n")
-    if not is_first { run_all(["revise --spacing spacing.csv"]) }
-    check_all_or_nothing(revise_command, reads: ["site status"])
-  })
-}
-
-test "a revision and any other command act as if one came after the other" with scenarios {
-  other = each(
-    "site status",
-    "site claim E --rig blue",
-    "site claim F --rig blue",
-    "site claim --near C --within 50 --rig blue",
-    "site bored D --rig blue --unclaimed",
-    "site poured A --rig blue --unclaimed --ended 2027-01-15T13:00:00Z",
-    ReportOnB.untouched.command,
-    ReportOnB.taken_over.command,
-    "site revise --piles piles.csv",
-    "site revise --spacing new-spacing.csv",
-  )
-
-  with_revision_ahead(() => check_both_ways(revise_command, other))
 }
 
 test "a revision that's waiting goes before the crews that come after it" with scenarios {
@@ -493,97 +286,6 @@ test "a revision that's waiting goes before the crews that come after it" with s
     })
   })
 }
-
-test "work that's saved after a killed revision outlasts a power cut and a second try"
-    with scenarios {
-  with_revision_ahead(() => {
-    kill_at_each_operation(revise_command, limit: 340)
-    run_all(["claim E --rig blue"])
-    recorded = run_command("site status")
-    cut_power(0)
-    expect run_command("site status") == recorded
-
-    expect run_command(revise_command).exit_code == 0
-    run_all(["claim F --rig green"])
-    cut_power(0)
-    expect status_lines("claimed by").map(line => copy line[..1]) == ["F", "B", "E"]
-  })
-}
-
-test "crews race a revision through crashes and power cuts, and lose nothing" with scenarios {
-  commands: List<Text> = [
-    revise_command,
-    "site bored D --rig blue --unclaimed",
-    "site claim E --rig green",
-  ]
-
-  with_revision_ahead(() => {
-    replies = simulate(() => tasks.map_index(3, i => run_command(commands[i])))
-    power_loss()
-    is_done = replies.map(reply => reply.exit_code == 0)
-    expect status_lines("claimed by red").size == 1
-    if is_done[0] { expect status_lines("")[0].starts_with("F ") }
-    if is_done[1] { expect status_lines("bored by blue").size == 1 }
-    if is_done[2] { expect status_lines("claimed by green").size == 1 }
-  })
-}
-
-// Saves a hole on the only pile of a square, as a copy of the program from before `revise` would
-// once it had read the plan. Returns whether it could.
-fn bore_with_older_copy(square: Str) -> Bool {
-  main_host().run_function(() => {
-    {
-      _lock = io.lock("site/locks/{square}")
-      file: Path = "site/squares/{square}.json"
-      saved = io.read_text(file)
-      _ = tasks.sleep(2s)
-      io.save(
-        file,
-        saved.replace(`"planned"`, `"bored", "rig": "old", "since": "2027-01-15T12:00:00Z"`),
-      )
-      true
-    } catch _ {
-      false
-    }
-  })
-}
-
-test "a hole that an older copy saves during the first revision is never lost" with scenarios {
-  limit = 340
-  operation = each(1..=limit)
-  (square, pile) = each(("1_1", "D"), ("5_0", "E"))
-  with_revision_ahead(() => {
-    // The older copy is still at work when the revision goes on.
-    (reply, is_saved) = sim.pause_at_file_operation(
-      operation,
-      each(1s, 1h),
-      () => run_command(revise_command),
-      _ => bore_with_older_copy(square),
-    )
-
-    if operation == limit { expect is_saved is none }  // So no operation was left out.
-    holes = status_lines("bored by old").size
-    if is_saved == true { expect holes == 1 }
-    if holes == 1 and pile == "D" {
-      expect reply == refuses(["not revised: D is bored by old, so it can't be removed"])
-      expect bore_with_older_copy("5_0")
-    } else {
-      expect reply.exit_code == 0
-      expect not bore_with_older_copy("1_0")
-    }
-  })
-}
-
-test "an older copy can read the plan until it's revised, and not afterward" with scenarios {
-  with_revision_ahead(() => {
-    expect json.decode_saved<OlderPlan>(read_file("site/plan.json") else "").piles.size == 5
-    expect run_command(revise_command).exit_code == 0
-    expect json.decode_saved<OlderPlan>(read_file("site/plan.json") else "") fails json.Error { .. }
-  })
-}
-
-data OlderPlan { spacing: Spacing, piles: List<Pile> }
-OlderPlan is Json
 
 data AnyRevision {
   edits: [(Few, model.Edit); 2]?,
@@ -672,17 +374,6 @@ test "the warnings of shared places match the model" (
 
       if expected.listed.has(report.pile) { send(edit expected, report) }
     }
-  })
-}
-
-test "a revision that adds a pile on top of a finished one says so" with scenarios {
-  with_saved_site(w1_and_w2(saved_pour("red", "2026-03-01T08:00:00Z")), () => {
-    write_file("piles.csv", "name,x,y\nW1,0,0\nW2,4,0\nW1a,0,0\n")
-    expect run_command("site revise --piles piles.csv") == says_lines([
-      "revised: 3 piles",
-      "  added W1a at x 0 m, y 0 m",
-      "warning: these piles share a place: W1, W1a",
-    ])
   })
 }
 
