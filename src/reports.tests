@@ -1,18 +1,13 @@
-import ./samples { bored, claimed, noon, poured }
-import ./spacing { Row }
+import ./samples { active_only_table, bored, claimed, noon, poured, usual_table }
 
 const evening = noon + 6h
 
-const usual = Spacing {
-  rows: [Row { until_hours: 12, distance: 8 }, Row { until_hours: 48, distance: 3 }],
-}
-
 fn by_red(state: State, finding: Finding) -> State {
-  apply(state, Report { rig: "red", finding }, usual, evening)
+  apply(state, Report { rig: "red", finding }, usual_table, evening)
 }
 
 fn without_claim(state: State, finding: Finding) -> State {
-  apply(state, Report { rig: "red", finding, is_unclaimed: true }, usual, evening)
+  apply(state, Report { rig: "red", finding, is_unclaimed: true }, usual_table, evening)
 }
 
 // Red's pour on a pile that it claimed at noon.
@@ -60,7 +55,7 @@ test "saying that the work had no claim doesn't let a pour end before its start"
 
 test "a clock that has been set back can't date a pour before its claim" {
   report = Report { rig: "red", finding: :poured(none), is_unclaimed: each(false, true) }
-  expect apply(bored("red"), report, usual, noon - 24h) fails Refusal.ends_before_start(_)
+  expect apply(bored("red"), report, usual_table, noon - 24h) fails Refusal.ends_before_start(_)
 }
 
 test "a report that isn't a correction can only move a pour's end later" {
@@ -78,7 +73,7 @@ test "a pour keeps its start when it's repeated or given a later end" {
 
 fn correct(state: State, ended: Moment) -> State {
   report = Report { rig: "red", finding: :corrected(ended), is_unclaimed: each(false, true) }
-  apply(state, report, usual, evening)
+  apply(state, report, usual_table, evening)
 }
 
 test "a correction gives a pour any end between its start and now" {
@@ -95,7 +90,7 @@ test "a correction can't end a pour before its start, or in the future" {
 
 test "a pour with no start can be corrected to any past end, if it's said to have hardened" {
   report = Report { rig: "red", finding: :corrected(noon - 9999h), is_hardened: true }
-  expect apply(poured("red", noon), report, usual, evening) == poured("red", noon - 9999h)
+  expect apply(poured("red", noon), report, usual_table, evening) == poured("red", noon - 9999h)
 }
 
 test "a time that leaves a pile no zone needs --hardened, from exactly the table's last hour" {
@@ -107,9 +102,9 @@ test "a time that leaves a pile no zone needs --hardened, from exactly the table
   )
 
   report = Report { rig: "red", finding, is_unclaimed: each(false, true) }
-  next = apply(state, report, usual, noon + 48h - 1us)
-  expect apply(state, report, usual, noon + 48h) fails :opens_ground
-  expect apply(state, Report { ..report, is_hardened: true }, usual, noon + 48h) == next
+  next = apply(state, report, usual_table, noon + 48h - 1us)
+  expect apply(state, report, usual_table, noon + 48h) fails :opens_ground
+  expect apply(state, Report { ..report, is_hardened: true }, usual_table, noon + 48h) == next
 }
 
 test "a pile that has no zone to lose needs no --hardened" {
@@ -119,13 +114,12 @@ test "a pile that has no zone to lose needs no --hardened" {
 }
 
 test "where only active work has a zone, any time needs --hardened, and a pour with none doesn't" {
-  active_only = Spacing { rows: [Row { until_hours: 0, distance: 8 }] }
   report = Report { rig: "red", finding: :poured(none) }
-  expect apply(bored("red"), report, active_only, evening) == poured_since_noon(evening)
+  expect apply(bored("red"), report, active_only_table, evening) == poured_since_noon(evening)
   expect apply(
     bored("red"),
     Report { ..report, finding: :poured(evening) },
-    active_only,
+    active_only_table,
     evening,
   ) fails :opens_ground
 }
@@ -137,9 +131,9 @@ test "every other refusal comes first, and --hardened does nothing else" {
   state = each(State.planned, claimed(owner), bored(owner), poured(owner, now - 2h))
   finding = each(Finding.poured(ended), Finding.corrected(ended), Finding.poured(none))
   report = Report { rig: "red", finding, is_unclaimed: each(false, true) }
-  with_flag = apply(state, Report { ..report, is_hardened: true }, usual, now) catch reason {
+  with_flag = apply(state, Report { ..report, is_hardened: true }, usual_table, now) catch reason {
     expect reason != :opens_ground
-    _ = apply(state, report, usual, now) catch same {
+    _ = apply(state, report, usual_table, now) catch same {
       expect same == reason
       return
     }
@@ -147,7 +141,7 @@ test "every other refusal comes first, and --hardened does nothing else" {
     panic("--hardened caused a refusal")
   }
 
-  without = apply(state, report, usual, now) catch :opens_ground { return }
+  without = apply(state, report, usual_table, now) catch :opens_ground { return }
   expect without == with_flag
 }
 
@@ -175,6 +169,6 @@ test "a report that's repeated later changes nothing" {
   state = each(State.planned, claimed("red"), claimed("blue"), bored("red"), poured("red", noon))
   finding = each(Finding.untouched, Finding.bored, Finding.poured(none), Finding.poured(noon + 1h))
   report = Report { rig: "red", finding, is_unclaimed: each(false, true) }
-  once = apply(state, report, usual, evening) catch _ { return }
-  expect apply(once, report, usual, evening + 1h) == once
+  once = apply(state, report, usual_table, evening) catch _ { return }
+  expect apply(once, report, usual_table, evening + 1h) == once
 }

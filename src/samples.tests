@@ -16,12 +16,19 @@ pub fn at(name: Name, x: Coordinate, state: State = :planned) -> Position {
 }
 
 // Concrete needs the widest distance for 12 hours, and 3 m until it's 48 hours old.
-pub fn plan_of(positions: [Position], widest: Distance = 8) -> Plan {
-  spacing = Spacing {
+fn table_of(widest: Distance) -> Spacing {
+  Spacing {
     rows: [Row { until_hours: 12, distance: widest }, Row { until_hours: 48, distance: 3 }],
   }
+}
 
-  Plan(Design { spacing, piles: positions.map(position => position.pile) })
+pub const usual_table = table_of(8)
+
+// Only a claim or an open hole has a zone.
+pub const active_only_table = Spacing { rows: [Row { until_hours: 0, distance: 8 }] }
+
+pub fn plan_of(positions: [Position], widest: Distance = 8) -> Plan {
+  Plan(Design { spacing: table_of(widest), piles: positions.map(position => position.pile) })
 }
 
 // Looks at these piles at noon.
