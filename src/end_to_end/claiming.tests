@@ -1,8 +1,10 @@
 // Claiming a pile, by its name or with --near.
 import server/scenarios { run_command, wait, write_file }
 import ../samples { noon }
-import ./helpers/commands { complains, refuses, run_all, says, set_clock }
-import ./helpers/sites { init_command, with_sheets, with_site }
+import ./helpers/commands { complains, refuses, run_all, says, says_lines, set_clock }
+import ./helpers/sites {
+  SavedPile, init_command, saved_pour, saved_work, with_saved_site, with_sheets, with_site,
+}
 
 test "a claim keeps others out across an edge and a corner, however long it's left" with scenarios {
   with_site(() => {
@@ -130,5 +132,42 @@ test "a crew is told when nothing is left near it" with scenarios {
     run_all(["claim E --rig blue"])
     expect run_command("site claim --rig red --near A")
       == refuses(["no claim: no pile is left on this site"])
+  })
+}
+
+test "a rig that's told to stop gives up its claim, and gets a clear pile instead" with scenarios {
+  piles = [
+    SavedPile { name: "W1", x: 0, state: saved_pour("red", "2026-03-01T17:00:00Z") },
+    SavedPile { name: "W2", x: 4 },
+    SavedPile { name: "W5", x: 12, y: 7 },
+    SavedPile { name: "W4", x: 6, y: 7 },
+    SavedPile { name: "W3", x: 0, y: 7 },
+    SavedPile { name: "E1", x: 40, state: saved_work("bored", "blue", "2026-03-01T08:00:00Z") },
+    SavedPile { name: "E2", x: 44, state: saved_work("claimed", "green", "2026-03-01T07:00:00Z") },
+    SavedPile { name: "E3", x: 47 },
+  ]
+
+  with_saved_site(piles, last_hours: 87_600, () => {
+    expect run_command("site status") == says_lines([
+      "W1  poured by red, ended 2026-03-01T17:00:00Z  keep 5 m clear until 2036-02-27T17:00:00Z",
+      "W2  planned                                    opens 2036-02-27T17:00:00Z (W1)",
+      "W5  planned                                    clear",
+      "W4  planned                                    clear",
+      "W3  planned                                    clear",
+      "E1  bored by blue                              keep 8 m clear, since 2026-03-01T08:00:00Z; TOO NEAR E2",
+      "E2  claimed by green                           keep 8 m clear, since 2026-03-01T07:00:00Z; TOO NEAR E1",
+      "E3  planned                                    no known opening (E1, E2)",
+    ])
+
+    expect run_command("site claim --rig green --near W4") == refuses([
+      "stop: green holds E2, but it's no longer clear",
+      "  E1 is in the way until it's reported: bored by blue",
+    ])
+
+    expect run_command("site untouched E2 --rig green") == says("recorded: E2 is planned")
+    expect run_command("site claim --rig green --near W4")
+      == says("claimed W5 for green at x 12 m, y 7 m")
+    expect run_command("site claim --rig blue --near E1 --within 3.5")
+      == refuses(["no claim: no pile is left within 3.5 m. The nearest is E2"])
   })
 }

@@ -1,12 +1,15 @@
 // Locks that are busy or have been deleted.
 import io
 import server/scenarios { main_host, remove_file, run_command, wait, write_file }
-import ./helpers/commands { complains, run_all, says, status_lines }
+import ./helpers/commands { complains, run_all, says, says_lines, status_lines }
 import ./helpers/disk {
   expect_site_still_shared, give_site_away, remove_locks_folder, site_paths, while_locked,
 }
 import ./helpers/faults { check_both_ways, cut_power, kill_at_each_operation }
-import ./helpers/sites { revise_command, with_claim_on_b, with_revision_ahead, with_site }
+import ./helpers/sites {
+  SavedPile, revise_command, saved_work, with_claim_on_b, with_revision_ahead, with_saved_site,
+  with_site,
+}
 
 test "a crew waits while the design is locked, and the status doesn't" with scenarios {
   lock = each("design", "queue")
@@ -68,6 +71,26 @@ test "after the locks are cleared out, crews are told to revise, and that mends 
 
     expect run_command("site revise --spacing spacing.csv") == says("revised: 5 piles")
     expect run_command("site bored B --rig red") == says("recorded: B is bored by red")
+  })
+}
+
+test "a dry run answers without the locks' folder, and doesn't make it" with scenarios {
+  piles = [
+    SavedPile { name: "W1", x: 0, state: saved_work("claimed", "red", "2026-03-01T08:00:00Z") },
+    SavedPile { name: "W2", x: 9 },
+  ]
+
+  with_saved_site(piles, last_hours: 87_600, () => {
+    remove_locks_folder()
+    write_file("new.csv", "name,x,y\nW1,0,0\nW2,9,0\nW2a,9,0\n")
+    expect run_command("site revise --piles new.csv --dry-run") == says_lines([
+      "would be revised: 3 piles",
+      "  added W2a at x 9 m, y 0 m",
+      "warning: these piles share a place: W2, W2a",
+    ])
+
+    expect run_command("site bored W1 --rig red")
+      == complains(3, "site/locks is missing. {remake_locks}")
   })
 }
 

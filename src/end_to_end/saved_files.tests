@@ -1,7 +1,10 @@
 // What a site's files hold, and what happens when they're damaged.
 import server/scenarios { read_file, remove_file, run_command, write_file }
 import ./helpers/commands { complains, run_all }
-import ./helpers/sites { init_command, revise_command, with_revision_ahead, with_sheets, with_site }
+import ./helpers/sites {
+  SavedPile, init_command, revise_command, with_revision_ahead, with_saved_site, with_sheets,
+  with_site,
+}
 
 test "a save changes one pile, and not another at the same place" with scenarios {
   with_sheets(() => {
@@ -38,6 +41,16 @@ test "a damaged square is never taken for clear ground" with scenarios {
     expect run_command("site status").stderr.starts_with("pileclaim: {file} is damaged")
     remove_file(file)
     expect run_command("site status") == complains(3, "{file}: no such file or folder")
+  })
+}
+
+test "a square that has lost its piles stops a claim in the next one" with scenarios {
+  piles = [SavedPile { name: "W1", x: 0 }, SavedPile { name: "W2", x: 9 }]
+  with_saved_site(piles, last_hours: 87_600, () => {
+    file = "site/squares/0_0.json"
+    write_file(file, `{"positions": []}`)
+    expect run_command("site claim W2 --rig blue")
+      == complains(3, "{file} is damaged: its piles aren't the ones in the plan")
   })
 }
 
