@@ -155,29 +155,38 @@ pub fn apply(state: State, report: Report, spacing: Spacing, now: Moment) -> Sta
       :claimed(work) | :bored(work) => :bored(Work { rig: report.rig, since: work.since })
       :poured(_) => fail Refusal.goes_backward
     }
-    :poured(ended) => after_pour(state, report, ended, spacing, now)
-    :corrected(ended) => after_pour(state, report, ended, spacing, now)
+    :poured(none) => if state is :poured(_) { state } else { pour_ending(state, report.rig, now) }
+    :poured(some(ended)) => {
+      // A time in the future is refused as that, even if it's also before the recorded end.
+      if state is :poured(pour) and ended < pour.ended and ended <= now {
+        fail Refusal.shortens_wait
+      }
+
+      with_stated_end(state, report, ended, spacing, now)
+    }
+    :corrected(ended) => with_stated_end(state, report, ended, spacing, now)
   }
 }
 
-fn after_pour(
+// The crew has typed this time, so it may be a slip.
+fn with_stated_end(
   state: State,
   report: Report,
-  stated: Moment?,
+  ended: Moment,
   spacing: Spacing,
   now: Moment,
 ) -> State {
-  if stated is none and state is :poured(_) { return state }
-  ended = stated else now
   if ended > now { fail Refusal.ends_in_future }
-  if state is :poured(pour) {
-    if ended == pour.ended { return state }
-    if ended < pour.ended and report.finding is not :corrected(_) { fail Refusal.shortens_wait }
-  }
+  if state is :poured(pour) and ended == pour.ended { return state }
 
-  if state.since() is some(since) and ended < since { fail Refusal.ends_before_start(since) }
-  next = State.poured(Pour { rig: report.rig, ended, since: state.since() })
+  next = pour_ending(state, report.rig, ended)
   opens_ground = has_zone(spacing, state, now) and not has_zone(spacing, next, now)
-  if opens_ground and stated is not none and not report.is_hardened { fail Refusal.opens_ground }
+  if opens_ground and not report.is_hardened { fail Refusal.opens_ground }
   next
+}
+
+// A pour keeps the start of the work on its pile, and can't end before it.
+fn pour_ending(state: State, rig: Name, ended: Moment) -> State {
+  if state.since() is some(since) and ended < since { fail Refusal.ends_before_start(since) }
+  :poured(Pour { rig, ended, since: state.since() })
 }

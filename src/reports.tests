@@ -65,6 +65,13 @@ test "a report that isn't a correction can only move a pour's end later" {
   expect without_claim(state, :poured(noon)) fails :shortens_wait
 }
 
+test "after a clock is set back, a future time is refused as that and not as an earlier end" {
+  state = poured("red", evening + 2h)
+  expect by_red(state, :poured(evening + each(1us, 2h))) fails :ends_in_future
+  expect by_red(state, :poured(evening)) fails :shortens_wait
+  expect by_red(state, :poured(none)) == state
+}
+
 test "a pour keeps its start when it's repeated or given a later end" {
   state = poured_since_noon(noon + 1h)
   expect by_red(state, :poured(none)) == state
