@@ -8,7 +8,7 @@ import system
 import ./access { LostAccess }
 import ./claims { Wish }
 import ./piles { Name, Pile }
-import ./plan { NoSuchPile, Plan, RepeatedName }
+import ./plan { Design, NoSuchPile, PileList, Plan }
 import ./reports { Finding, Report }
 import ./revision { Objections, Proposal }
 import ./sheets { BadSheet }
@@ -153,8 +153,8 @@ fn read_sheet<T: Owned>(path: Path, parse: fn(Str) -> T fails BadSheet) -> T {
   parse(text) catch e { fail BadInput { message: "{path.display()}: {e.reason}" } }
 }
 
-fn check_names(file: cli.File, piles: [Pile]) {
-  plan.check_names(piles) catch RepeatedName(repeated) {
+fn pile_list(file: cli.File, take piles: List<Pile>) -> PileList {
+  PileList(piles) catch repeated {
     fail BadInput { message: "{file.text()}: it lists {repeated.name} twice" }
   }
 }
@@ -162,11 +162,10 @@ fn check_names(file: cli.File, piles: [Pile]) {
 fn init(folder: Path, options: Init) -> Answer {
   piles = read_sheet(options.piles.path(), sheets.read_piles)
   spacing = read_sheet(options.spacing.path(), sheets.read_spacing)
-  check_names(options.piles, piles)
-  new_plan = Plan(plan.Design { spacing, piles }) catch _ { panic("the names were checked") }
+  new_plan = Plan(Design { spacing, piles: pile_list(options.piles, piles) })
   site.create(folder, new_plan)
   squares = new_plan.squares.size.with_noun("map square", "map squares")
-  headline = "set up {piles.size.with_noun("pile", "piles")} in {squares}\n"
+  headline = "set up {new_plan.piles.size.with_noun("pile", "piles")} in {squares}\n"
   Answer { outcome: :done, text: headline + wording.shared_places_text(new_plan.shared_places()) }
 }
 
@@ -177,9 +176,7 @@ fn revise(folder: Path, patience: Duration, options: Revise) -> Answer {
 
   var proposal = Proposal { may_relax: options.relax, is_dry_run: options.dry_run }
   if options.piles is some(file) {
-    piles = read_sheet(file.path(), sheets.read_piles)
-    check_names(file, piles)
-    proposal.piles = piles
+    proposal.piles = pile_list(file, read_sheet(file.path(), sheets.read_piles))
   }
 
   if options.spacing is some(file) {

@@ -3,11 +3,27 @@ import ./map { Distance, Point, Square }
 import ./piles { Name, Pile }
 import ./spacing { Spacing }
 
-// What the engineer supplies.
-pub data Design { spacing: Spacing, piles: List<Pile> }
-
 pub data RepeatedName { name: Name }
 pub data NoSuchPile { name: Name }
+
+// Piles in the engineer's order, of which no two have the same name.
+pub type PileList { pub readonly all: List<Pile> }
+  claim every later in 0..@all.size, earlier in 0..later { @all[earlier].name != @all[later].name }
+
+pub fn PileList.new(take piles: List<Pile>) -> PileList {
+  claim if succeeds { result.all == old piles }
+
+  var names = Set<Name>()
+  for pile in piles {
+    if names.has(pile.name) { fail RepeatedName { name: pile.name } }
+    names.add(pile.name)
+  }
+
+  PileList { all: piles }
+}
+
+// What the engineer supplies.
+pub data Design { spacing: Spacing, piles: PileList }
 
 pub type Plan {
   pub readonly spacing: Spacing,
@@ -34,43 +50,31 @@ pub type Plan {
     listed == @piles.filter(pile => pile.center.square(@side) == square)
   }
 
-pub fn check_names(piles: [Pile]) {
-  claim if succeeds {
-    every later in 0..piles.size, earlier in 0..later { piles[earlier].name != piles[later].name }
-  }
-
-  var names = Set<Name>()
-  for pile in piles {
-    if names.has(pile.name) { fail RepeatedName { name: pile.name } }
-    names.add(pile.name)
-  }
-}
-
 pub fn Plan.new(design: Design) -> Plan {
-  claim if succeeds {
-    result.piles == design.piles and result.spacing == design.spacing
-  }
+  claim result.piles == design.piles.all and result.spacing == design.spacing
 
-  check_names(design.piles)
+  piles = design.piles.all
   side = design.spacing.widest()
   var squares = Map<Square, List<Pile>>()
-  for done, pile in design.piles {
+  for done, pile in piles {
     // Without this, the proof takes a long search.
     invariant every square: Square {
       (squares.get(square) else [])
-        == design.piles[..done].filter(other => other.center.square(side) == square)
+        == piles[..done].filter(other => other.center.square(side) == square)
     }
 
     squares.get_or_insert(pile.center.square(side), []).push(pile)
   }
 
-  Plan { spacing: design.spacing, piles: design.piles, side, squares }
+  Plan { spacing: design.spacing, piles, side, squares }
 }
 
-pub fn Plan.design(self) -> Design {
-  claim result.spacing == @spacing and result.piles == @piles
+pub fn Plan.pile_list(self) -> PileList { PileList { all: @piles } }
 
-  Design { spacing: @spacing, piles: @piles }
+pub fn Plan.design(self) -> Design {
+  claim result.spacing == @spacing and result.piles.all == @piles
+
+  Design { spacing: @spacing, piles: @pile_list() }
 }
 
 pub fn Plan.pile(self, name: Name) -> Pile {

@@ -7,7 +7,10 @@ fn design(names: [Name]) -> Design {
     piles.push(Pile { name, center: Point { x, y: 0 } })
   }
 
-  Design { spacing: Spacing { rows: [Row { until_hours: 12, distance: 8 }] }, piles }
+  Design {
+    spacing: Spacing { rows: [Row { until_hours: 12, distance: 8 }] },
+    piles: PileList(piles),
+  }
 }
 
 test "squares are as wide as the widest zone" {
@@ -19,5 +22,5 @@ test "squares are as wide as the widest zone" {
 test "a name stands for exactly one pile" {
   expect Plan(design(["A", "B"])).pile("B").center.x == 0
   expect Plan(design(["A", "B"])).pile("b") fails NoSuchPile { name: "b" }
-  expect Plan(design(["A", "B", "A"])) fails RepeatedName { name: "A" }
+  expect design(["A", "B", "A"]) fails RepeatedName { name: "A" }
 }

@@ -24,7 +24,7 @@ pub fn revise(folder: Path, patience: Duration, proposal: Proposal) -> Summary {
   if not io.exists(locks_folder(folder)) {
     {
       site = Site.read(folder, patience, none)
-      next = site.proposed(proposal)
+      next = Plan(proposal.design(site.plan))
       seen = site.review(next, proposal.may_relax)
       sharing = site.sharing()
       if proposal.is_dry_run { return revision.summary(site.plan, seen.carried_to(next)) }
@@ -44,7 +44,7 @@ fn revise_under_lock(folder: Path, patience: Duration, proposal: Proposal) -> Su
   // other.
   claim before Site.save_design(_, _, revised, _) {
     last Site.survey returned seen
-      and revised.plan.piles == (proposal.piles else seen.plan.piles)
+      and revised.plan.piles == (proposal.piles?.all else seen.plan.piles)
       and revised.plan.spacing == (proposal.spacing else seen.plan.spacing)
       and is_harmless(seen, revised.plan, proposal.may_relax)
       and (every work in seen.records() { work.state is :planned or revised.records().has(work) })
@@ -64,7 +64,7 @@ fn revise_under_lock(folder: Path, patience: Duration, proposal: Proposal) -> Su
   }
 
   var site = Site.read(folder, patience, lock_design(folder, patience, is_shared: false))
-  next = site.proposed(proposal)
+  next = Plan(proposal.design(site.plan))
   is_changed = next.design() != site.plan.design()
   will_save = is_changed and not proposal.is_dry_run
   var seen = site.review(next, proposal.may_relax)
@@ -96,10 +96,6 @@ fn revise_under_lock(folder: Path, patience: Duration, proposal: Proposal) -> Su
   }
 
   revision.summary(site.plan, revised)
-}
-
-fn Site.proposed(self, proposal: Proposal) -> Plan {
-  Plan(proposal.design(@plan)) catch _ { panic("the names were checked") }
 }
 
 // Reads the site once each square's lock has been free, and fails if it can't take the new plan. It
@@ -211,7 +207,7 @@ fn Site.save_design(self, revision: Size, revised: Survey, sharing: Sharing) {
 
   squares = squares_folder(@folder, revision)
   draft: Path = "{squares}/plan.json"
-  Design { spacing, piles } = revised.plan.design()
+  (spacing, piles) = (revised.plan.spacing, revised.plan.piles)
   {
     _ = io.open_to_write(plan_path(@folder), create: false)  // A rename wouldn't ask if it may.
     @write_squares(squares, revised, sharing)

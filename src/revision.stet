@@ -1,14 +1,14 @@
 // The rules for putting a new design in the place of a site's own.
 import ./map { Distance, Point, are_closer }
 import ./piles { Pile, Position }
-import ./plan { Design, Plan }
+import ./plan { Design, PileList, Plan }
 import ./spacing { Spacing }
 import ./survey { Survey }
 import ./zones { Obstacle, forbids }
 
 // What the engineer asks for.
 pub data Proposal {
-  piles: List<Pile>? = none,
+  piles: PileList? = none,
   spacing: Spacing? = none,
   may_relax: Bool,
   is_dry_run: Bool,
@@ -16,7 +16,7 @@ pub data Proposal {
 
 // What isn't given stays as it is.
 pub fn Proposal.design(self, current: Plan) -> Design {
-  Design { spacing: @spacing else current.spacing, piles: @piles else current.piles }
+  Design { spacing: @spacing else current.spacing, piles: @piles else current.pile_list() }
 }
 
 // Recorded work whose pile the new design moves, or else removes.

@@ -1,7 +1,7 @@
 // Small sites for the tests of the rules, with their piles on one line.
 import ./map { Coordinate, Distance, Point, Square }
 import ./piles { Name, Pile, Position, Pour, State, Work }
-import ./plan { Design, Plan }
+import ./plan { Design, PileList, Plan }
 import ./spacing { Row, Spacing }
 import ./survey { Survey }
 
@@ -28,7 +28,8 @@ pub const usual_table = table_of(8)
 pub const active_only_table = Spacing { rows: [Row { until_hours: 0, distance: 8 }] }
 
 pub fn plan_of(positions: [Position], widest: Distance = 8) -> Plan {
-  Plan(Design { spacing: table_of(widest), piles: positions.map(position => position.pile) })
+  piles = PileList(positions.map(position => position.pile))
+  Plan(Design { spacing: table_of(widest), piles })
 }
 
 // Looks at these piles at noon.

@@ -21,7 +21,7 @@ import system
 import ./access { Access, LostAccess }
 import ./map { Square, are_closer }
 import ./piles { Name, Pile, Position, State, Work }
-import ./plan { Design, Plan }
+import ./plan { Design, PileList, Plan }
 import ./reports { Refusal, Report, is_as_reported, keeps_ground_safe }
 import ./spacing { Spacing }
 import ./survey { Survey }
@@ -181,10 +181,11 @@ pub fn Site.read(folder: Path, patience: Duration, take design_lock: io.File?) -
     fail Damaged { file: path.display(), reason: "{e}" }
   }
 
-  plan = Plan(Design { spacing: file.spacing, piles: file.piles }) catch e {
+  piles = PileList(take file.piles) catch e {
     fail Damaged { file: path.display(), reason: "it lists {e.name} twice" }
   }
 
+  plan = Plan(Design { spacing: file.spacing, piles })
   Site { folder, patience, design_lock, revision: file.revision else unrevised, plan }
 }
 
