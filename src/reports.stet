@@ -9,14 +9,13 @@ pub type Finding =
   | corrected(ended: Moment)  // The pour ended then, and not when it's recorded as ending.
   | untouched
 
-// `is_unclaimed` says that the work was done without a claim. Such work has to be recorded to be
-// protected, but the crew has to say so, since a wrong name looks the same. So does a wrong date
-// and a pour that has hardened since, which is what `is_hardened` says.
+// Two kinds of true report look just like a slip in typing, so the crew has to confirm them. Work
+// without a claim looks like a wrong name, and a pour that has hardened looks like a wrong date.
 pub data Report {
   rig: Name,
   finding: Finding,
-  is_unclaimed: Bool = false,
-  is_hardened: Bool = false,
+  is_unclaimed: Bool = false,  // The work was done without a claim.
+  is_hardened: Bool = false,   // The pour ended so long ago that its zone has gone.
 }
 
 pub type Refusal =

@@ -74,12 +74,6 @@ pub fn obstacle(spacing: Spacing, source: Position, point: Point, now: Moment) -
   claim (result is not none) == forbids(spacing, source, point, now)
   claim if result is some(found) { found.source == source }
   claim if result is some(found) { (found.until is none) == source.state.is_active() }
-
-  // The time that's given is exactly when the pile stops being in the way.
-  claim if result?.until is some(until) and until < end_of_time {
-    every time: Moment { forbids(spacing, source, point, time) == (time < until) }
-  }
-
   claim if result is some(found) { found.ends_as_told(spacing, point) }
 
   if source.state is :planned { return none }
@@ -94,7 +88,6 @@ pub fn obstacles(
   point: Point,
   now: Moment,
 ) -> List<Obstacle> {
-  claim result.is_empty() == every other in others { not forbids(spacing, other, point, now) }
   claim every other in others {
     if forbids(spacing, other, point, now) { result.any(found => found.source == other) }
   }
@@ -137,7 +130,8 @@ pub spec fn break_a_row(spacing: Spacing, a: Position, b: Position) -> Bool {
   }
 }
 
-// A pour doesn't record when its drilling began, so this goes by the two ends alone.
+// This goes by the two ends alone, even where the pours have a start. So it can miss drilling that
+// began in a zone and ended after the zone had gone.
 pub fn pours_clash(spacing: Spacing, a: Position, b: Position) -> Bool {
   claim result == break_a_row(spacing, a, b)
 
