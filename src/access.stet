@@ -6,56 +6,45 @@ import file_details
 import io
 import system { OpenFile }
 import unix { FileControl, FileInfo, Process, ProcessControl }
+import ./acl { Entry, Grantee, Rights }
 
 // Why a new file can't allow all that the old ones did.
 pub type LostAccess = owner(id: Int) | group(id: Int) | mixed_groups
 
-// Whom an ACL's entry is for. A file with no ACL has just the three that its mode gives.
-data Grantee { tag: u16, id: u32 = 0xffff_ffff }
-
-const the_owner = Grantee { tag: 1 }
-const named_user_tag: u16 = 2
-const the_group = Grantee { tag: 4 }
-const the_mask = Grantee { tag: 16 }
-const others = Grantee { tag: 32 }
-
-const acl_attribute = "system.posix_acl_access"
-const acl_version: u32 = 2
-const write_right: u16 = 2
+const write_right: Rights = 2
 const root = 0
 
 type Id = Int where 0 <= it < 0xffff_ffff
-
-fn named_user(id: Id) -> Grantee { Grantee { tag: named_user_tag, id: u32(id) } }
-
-fn Grantee.is_masked(self) -> Bool { self != the_owner and self != others }
 
 pub type Access {
   site_owner: Id,  // of the site's own folder, which a revision never replaces
   owner: Id,
   group: Id,
-  special_bits: Int,          // such as setgid
-  rights: Map<Grantee, u16>,  // each as three bits of a mode, with the mask applied
+  special_bits: Int,             // such as setgid
+  rights: Map<Grantee, Rights>,  // with the mask applied, so it has no entry of its own
+}
+
+// A file that has no ACL, or is on a disk with none, has no entries.
+fn read_acl(file: OpenFile, name: Str) -> List<Entry> {
+  match FileInfo.get_attribute(file, acl.attribute) {
+    :ok(bytes) => acl.decode(bytes) else fail io.Error { path: name, reason: :invalid }
+    :failed(:missing | :unsupported) => []
+    :failed(reason) => fail io.Error { path: name, reason }
+  }
 }
 
 fn read_access(file: OpenFile, name: Str, site_owner: Id) -> Access {
   found = file_details.metadata_of(file)
-  bits = u16(found.mode)
-  var rights =
-    Map.of_pairs([(the_owner, bits >> 6 & 7), (the_group, bits >> 3 & 7), (others, bits & 7)])
-
-  acl: List<u8> = match FileInfo.get_attribute(file, acl_attribute) {
-    :ok(bytes) => bytes
-    :failed(:missing | :unsupported) => []
-    :failed(reason) => fail io.Error { path: name, reason }
-  }
+  mode = u16(found.mode)
+  var rights = Map<Grantee, Rights>()
+  rights[:owner] = mode >> 6 & 7
+  rights[:group] = mode >> 3 & 7
+  rights[:others] = mode & 7
 
   // With an ACL, the mode has the mask in place of the group's rights.
-  for at in 4..acl.size by 8 {
-    (some(tag), some(given), some(id)) = (acl.le16(at), acl.le16(at + 2), acl.le32(at + 4))
-      else fail io.Error { path: name, reason: :invalid }
-    grantee = Grantee { tag, id }
-    if grantee != the_mask and grantee.is_masked() { rights[grantee] = given & (bits >> 3) }
+  mask = mode >> 3 & 7
+  for entry in read_acl(file, name) {
+    if entry.grantee.is_limited_by_mask() { rights[entry.grantee] = entry.rights & mask }
   }
 
   Access {
@@ -95,33 +84,36 @@ pub fn Access.of_files(site: Path, paths: [Path]) -> Access {
 }
 
 pub fn Access.writable_by_owner(take self) -> Access {
-  @grant(the_owner, write_right)
+  @grant(:owner, write_right)
   self
 }
 
-fn Access.rights_of(self, grantee: Grantee) -> u16 { @rights.get(grantee) else 0 }
+fn Access.rights_of(self, grantee: Grantee) -> Rights { @rights.get(grantee) else 0 }
 
-fn Access.grant(edit self, grantee: Grantee, rights: u16) {
+fn Access.grant(edit self, grantee: Grantee, rights: Rights) {
   @rights[grantee] = @rights_of(grantee) | rights
 }
 
-fn Access.has_acl(self) -> Bool { @rights.size > 3 }
+// A mode alone can say all the rest.
+fn Access.has_acl(self) -> Bool { @rights.any((grantee, _) => grantee.is_named()) }
 
-fn Access.needs_group(self) -> Bool { @has_acl() or @rights_of(the_group) != @rights_of(others) }
+fn Access.owner_by_name(self) -> Grantee { :named_user(u32(@owner)) }
+
+fn Access.needs_group(self) -> Bool { @has_acl() or @rights_of(:group) != @rights_of(:others) }
 
 // Nothing in a site says who is in its group. The site's owner needn't be. Any other account that
 // owns a file there has made it, which it could only do by the rights that it still has.
 fn Access.needs_owner(self) -> Bool {
-  var left = @rights.get(named_user(@owner)) else @rights_of(the_group)
-  if @owner == @site_owner and not @rights.has(named_user(@owner)) { left &= @rights_of(others) }
-  @owner != root and @rights_of(the_owner) & ~left != 0
+  var left = @rights.get(@owner_by_name()) else @rights_of(:group)
+  if @owner == @site_owner and not @rights.has(@owner_by_name()) { left &= @rights_of(:others) }
+  @owner != root and @rights_of(:owner) & ~left != 0
 }
 
 // The same access, on a file with this owner and group. An owner that would lose by that is named
 // in the ACL. A group can't be, since its members could then no longer replace the file.
 fn Access.handed_to(self, owner: Id, group: Id) -> Access {
   var next = Access { ..self, owner, group }
-  if owner != @owner and @needs_owner() { next.grant(named_user(@owner), @rights_of(the_owner)) }
+  if owner != @owner and @needs_owner() { next.grant(@owner_by_name(), @rights_of(:owner)) }
   if group != @group and next.needs_group() { fail LostAccess.group(@group) }
   next
 }
@@ -129,35 +121,27 @@ fn Access.handed_to(self, owner: Id, group: Id) -> Access {
 // An entry that names the owner has no effect.
 fn Access.in_effect(self) -> Access {
   var plain = copy self
-  _ = plain.rights.swap_remove(named_user(@owner))
+  _ = plain.rights.swap_remove(@owner_by_name())
   plain
 }
 
-fn Access.mask(self) -> u16 {
-  var mask: u16 = 0
+fn Access.mask(self) -> Rights {
+  var mask: Rights = 0
   for grantee, rights in @rights {
-    if grantee.is_masked() { mask |= rights }
+    if grantee.is_limited_by_mask() { mask |= rights }
   }
 
   mask
 }
 
 fn Access.mode(self) -> Int {
-  @special_bits | Int(@rights_of(the_owner) << 6 | @mask() << 3 | @rights_of(others))
+  @special_bits | Int(@rights_of(:owner) << 6 | @mask() << 3 | @rights_of(:others))
 }
 
-fn Access.acl(self) -> List<u8> {
-  var entries = @rights.map((grantee, rights) => (grantee.tag, grantee.id, rights))
-  if @has_acl() { entries.push((the_mask.tag, the_mask.id, @mask())) }
-  var bytes = List<u8>()
-  bytes.put_le32(acl_version)
-  for (tag, id, rights) in entries.sorted() {
-    bytes.put_le16(tag)
-    bytes.put_le16(rights)
-    bytes.put_le32(id)
-  }
-
-  bytes
+fn Access.acl_entries(self) -> List<Entry> {
+  var entries = @rights.map((grantee, rights) => Entry { grantee, rights })
+  if @has_acl() { entries.push(Entry { grantee: :mask, rights: @mask() }) }
+  entries
 }
 
 // Whether this account is sure to be able to give it.
@@ -184,7 +168,7 @@ pub fn Access.give(self, made: OpenFile, name: Str) {
   wanted = @handed_to(found.owner, found.group)
   if found.in_effect() == wanted.in_effect() { return }
   if wanted.has_acl() or found.has_acl() {
-    match FileControl.set_attribute(made, acl_attribute, wanted.acl()) {
+    match FileControl.set_attribute(made, acl.attribute, acl.encode(wanted.acl_entries())) {
       :done => {}
       :failed(:unsupported) => fail LostAccess.owner(@owner)
       :failed(reason) => fail io.Error { path: name, reason }
