@@ -1,7 +1,8 @@
 // Who may use one of a site's files or folders, and how a new one is made to allow the same.
 //
 // A new file belongs to whoever made it, and has that account's umask. So its owner, its group and
-// its mode are all set and then read back, since Linux drops some of them without an error.
+// its mode all have to be set. Only the kernel knows which of those an account may set, so they're
+// then read back.
 import file_details
 import io
 import system { OpenFile }
@@ -94,37 +95,52 @@ fn Access.grant(edit self, grantee: Grantee, rights: Rights) {
   @rights[grantee] = @rights_of(grantee) | rights
 }
 
-// A mode alone can say all the rest.
+// Only those who are named need an ACL, since a mode can give all the other rights.
 fn Access.has_acl(self) -> Bool { @rights.any((grantee, _) => grantee.is_named()) }
 
 fn Access.owner_by_name(self) -> Grantee { :named_user(u32(@owner)) }
 
+// Whether anyone's rights could change if the file had another group. With an ACL, that's assumed.
 fn Access.needs_group(self) -> Bool { @has_acl() or @rights_of(:group) != @rights_of(:others) }
 
-// Nothing in a site says who is in its group. The site's owner needn't be. Any other account that
-// owns a file there has made it, which it could only do by the rights that it still has.
-fn Access.needs_owner(self) -> Bool {
-  var left = @rights.get(@owner_by_name()) else @rights_of(:group)
-  if @owner == @site_owner and not @rights.has(@owner_by_name()) { left &= @rights_of(:others) }
-  @owner != root and @rights_of(:owner) & ~left != 0
+// What the file's owner could be sure of still doing, if the file became another account's. Nothing
+// in a site says who is in its group, so that has to be worked out.
+fn Access.rights_left_to_owner(self) -> Rights {
+  if @rights.get(@owner_by_name()) is some(named) { return named }
+
+  // The site's owner may or may not be in the group.
+  if @owner == @site_owner { return @rights_of(:group) & @rights_of(:others) }
+
+  // Any other account that owns a file there has made it, so it's taken to be in the group.
+  @rights_of(:group)
+}
+
+// Whether the owner would lose a right if the file became another account's. Root never does.
+fn Access.owner_would_lose_rights(self) -> Bool {
+  lost = @rights_of(:owner) & ~@rights_left_to_owner()
+  @owner != root and lost != 0
 }
 
 // The same access, on a file with this owner and group. An owner that would lose by that is named
 // in the ACL. A group can't be, since its members could then no longer replace the file.
 fn Access.handed_to(self, owner: Id, group: Id) -> Access {
   var next = Access { ..self, owner, group }
-  if owner != @owner and @needs_owner() { next.grant(@owner_by_name(), @rights_of(:owner)) }
+  if owner != @owner and @owner_would_lose_rights() {
+    next.grant(@owner_by_name(), @rights_of(:owner))
+  }
+
   if group != @group and next.needs_group() { fail LostAccess.group(@group) }
   next
 }
 
-// An entry that names the owner has no effect.
+// Leaves out any entry that names the owner, since Linux goes by the owner's own entry first.
 fn Access.in_effect(self) -> Access {
   var plain = copy self
   _ = plain.rights.swap_remove(@owner_by_name())
   plain
 }
 
+// The narrowest mask that takes nothing away.
 fn Access.mask(self) -> Rights {
   var mask: Rights = 0
   for grantee, rights in @rights {
@@ -134,6 +150,7 @@ fn Access.mask(self) -> Rights {
   mask
 }
 
+// Without an ACL, the mask is just the group's rights.
 fn Access.mode(self) -> Int {
   @special_bits | Int(@rights_of(:owner) << 6 | @mask() << 3 | @rights_of(:others))
 }
@@ -150,12 +167,25 @@ pub fn Access.is_own(self) -> Bool {
     and (@group == Process.group() or (Process.groups() is :ok(groups) and groups.has(@group)))
 }
 
-// Gives this access to a file or a folder that has just been made, or fails with LostAccess. It
-// sets only what differs, since setting a mode or an ACL from outside the group clears the setgid
-// bit.
-pub fn Access.give(self, made: OpenFile, name: Str) {
-  var found = read_access(made, name, @site_owner)
-  if found == self { return }
+// Gives this access to a file or a folder that has just been made, or as much as leaves nobody out.
+// It sets only what differs, since setting a mode or an ACL from outside the group clears the
+// setgid bit.
+//
+// If it fails, the file is still there, and nothing is undone:
+// - After LostAccess.owner, the disk has no ACL in which to name the owner. The file has any group
+//   that it needs, but it's still this account's, and has the mode that it was made with.
+// - After any other failure, its owner, group and mode may each be the old or the new.
+fn Access.give(self, made: OpenFile, name: Str) {
+  as_made = read_access(made, name, @site_owner)
+  if as_made == self { return }
+  @give_ownership(made, as_made)
+
+  // The rights that it needs depend on the owner and the group that the kernel let it have.
+  @give_rights(made, name, read_access(made, name, @site_owner))
+}
+
+// Only root may change the owner, and only a member may choose a group, so a refusal is no failure.
+fn Access.give_ownership(self, made: OpenFile, found: Access) {
   if found.owner != @owner {
     file_details.set_metadata(made, user: @owner) catch io.Error { reason: :denied, .. } {}
   }
@@ -163,10 +193,13 @@ pub fn Access.give(self, made: OpenFile, name: Str) {
   if found.group != @group {
     file_details.set_metadata(made, group: @group) catch io.Error { reason: :denied, .. } {}
   }
+}
 
-  found = read_access(made, name, @site_owner)
+fn Access.give_rights(self, made: OpenFile, name: Str, found: Access) {
   wanted = @handed_to(found.owner, found.group)
   if found.in_effect() == wanted.in_effect() { return }
+
+  // An ACL that the file has inherited is replaced, even if it needs none.
   if wanted.has_acl() or found.has_acl() {
     match FileControl.set_attribute(made, acl.attribute, acl.encode(wanted.acl_entries())) {
       :done => {}
@@ -176,14 +209,17 @@ pub fn Access.give(self, made: OpenFile, name: Str) {
   }
 
   file_details.set_metadata(made, mode: wanted.mode())
+
+  // Linux drops the setgid bit without an error if this account isn't in the group.
   if read_access(made, name, @site_owner) != wanted { fail LostAccess.group(@group) }
 }
 
-// `like` is a file whose other attributes it should have.
-pub fn Access.make_file(self, path: Path, like: Path?) -> io.File {
+// `template` is an existing file whose other attributes the new one should have. If this fails once
+// the file is made, that's left as `give` says.
+pub fn Access.make_file(self, path: Path, template: Path? = none) -> io.File {
   claim if succeeds { result.name == path.display() }
 
-  file = io.create_new(path, replacing: like)
+  file = io.create_new(path, template)
   @give(file.handle, file.name)
   file
 }

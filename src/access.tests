@@ -27,7 +27,7 @@ test "a new file belongs to the site's owner, and allows what any of the old one
   make_site()
   put("site/saved", crew, crews, 0o660)
   put("site/restored", engineer, crews, 0o644)
-  _ = Access.of_files("site", ["site/saved", "site/restored"]).make_file("site/new", like: none)
+  _ = Access.of_files("site", ["site/saved", "site/restored"]).make_file("site/new")
   expect described("site/new") == (engineer, crews, 0o664)
 }
 
@@ -44,16 +44,19 @@ test "only an owner that may be outside the group needs an ACL, and a disk with 
   (owner, needs_acl) = each((engineer, true), (crew, false), (root, false))
   make_site()
   put("site/old", owner, crews, 0o664)
-  shared_as = Access.of_files("site", ["site/old"])
+  access = Access.of_files("site", ["site/old"])
   put("site/new", 2004, crews, 0o600)
   file = io.open_to_write("site/new")
 
   FileControl.chown_in.answer_next(:failed(:denied))
   if needs_acl {
     FileControl.set_attribute.answer_next(:failed(:unsupported))
-    expect shared_as.give(file.handle, file.name) fails LostAccess.owner(2001)
+    expect access.give(file.handle, file.name) fails LostAccess.owner(2001)
+
+    // It keeps the mode that it was made with.
+    expect described("site/new") == (2004, crews, 0o600)  // as it was made
   } else {
-    shared_as.give(file.handle, file.name)
+    access.give(file.handle, file.name)
     expect described("site/new") == (2004, crews, 0o664)
     expect FileControl.set_attribute never called
   }

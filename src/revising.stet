@@ -140,8 +140,8 @@ fn Site.sharing(self) -> Sharing {
   if not [sharing.folder, sharing.square, sharing.plan].all(each => each.is_own()) {
     with_draft(@folder, trial => {
       sharing.folder.make_folder(trial)
-      _ = sharing.square.make_file("{trial}/square", like: none)
-      _ = sharing.plan.make_file("{trial}/plan", like: none)
+      _ = sharing.square.make_file("{trial}/square")
+      _ = sharing.plan.make_file("{trial}/plan")
     })
   }
 
@@ -158,12 +158,10 @@ fn Site.has_lock(self, square: Square) -> Bool {
 fn Site.make_locks(self, next: Plan, sharing: Sharing) {
   names = next.squares.keys().filter(square => not @has_lock(square)).map(file_name)
   if not names.is_empty() {
-    sample = @sample_square()
+    template = @template_square()
     with_draft(locks_folder(@folder), draft => {
       sharing.folder.make_folder(draft)
-      for name in names {
-        sharing.square.make_file("{draft}/{name}", like: sample).close()
-      }
+      for name in names { sharing.square.make_file("{draft}/{name}", template).close() }
 
       io.sync_tree(draft)
       for name in names {
@@ -184,7 +182,7 @@ fn Site.make_locks_folder(self, sharing: Sharing) {
   })
 }
 
-fn Site.sample_square(self) -> Path? {
+fn Site.template_square(self) -> Path? {
   @plan.squares.keys().first().map(square => @square_path(square))
 }
 
@@ -213,7 +211,7 @@ fn Site.save_design(self, revision: Size, revised: Survey, sharing: Sharing) {
     @write_squares(squares, revised, sharing)
 
     // A plain save would take the plan from its owner, who may not be in its group.
-    file = sharing.plan.make_file(draft, like: plan_path(@folder))
+    file = sharing.plan.make_file(draft, template: plan_path(@folder))
     file.add(file_text(PlanFile { revision, spacing, piles }))
     file.close()
   } catch e {
@@ -239,25 +237,25 @@ fn Site.write_squares(self, to: Path, revised: Survey, sharing: Sharing) {
     }
   }
 
-  sample = @sample_square()
+  template = @template_square()
   io.remove_tree(to, durable: false)  // A revision that was cut short may have left it.
   sharing.folder.make_folder(to)
   for square, positions in revised.squares {
-    write_square(square_path(to, square), positions, sharing.square, sample)
+    write_square(square_path(to, square), positions, sharing.square, template)
   }
 
   io.sync_tree(to)
   io.sync(@folder)
 }
 
-fn write_square(path: Path, positions: [Position], shared_as: Access, sample: Path?) {
+fn write_square(path: Path, positions: [Position], access: Access, template: Path?) {
   claim if succeeds {
     any io.File.add(file, contents) returned _ {
       file.name == path.display() and json.means_as_saved(contents, SquareFile { positions })
     }
   }
 
-  file = shared_as.make_file(path, like: sample)
+  file = access.make_file(path, template)
   file.add(file_text(SquareFile { positions }))
   file.close()
 }

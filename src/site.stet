@@ -112,10 +112,11 @@ fn make_site_lock(folder: Path, path: Path, is_for_crew: Bool) {
   locks = locks_folder(folder)
   if not io.exists(locks) { fail MissingLock { path: locks.display() } }
 
-  shared_as = Access.of_files(folder, [plan_path(folder)]).writable_by_owner()
+  access = Access.of_files(folder, [plan_path(folder)]).writable_by_owner()
   with_draft(locks, draft => {
-    // A crew's hole has to be recorded, even if the site's owner then can't write this lock.
-    _ = shared_as.make_file(draft, like: none) catch LostAccess(lost) {
+    // A crew's hole has to be recorded, even if the site's owner then can't write this lock. On
+    // a disk with no ACLs the draft is then left with the crew's umask, and is used as it is.
+    _ = access.make_file(draft) catch LostAccess(lost) {
       if not is_for_crew or lost is not :owner(_) { fail lost }
     }
 
