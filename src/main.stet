@@ -26,7 +26,8 @@ claim never uses files except [
   site.Site.lock,
   site.Site.sync_names,
   site.Area.save,
-  site.Site.rename_squares,
+  site.Site.fence,
+  site.Site.unfence,
   site.Site.sharing,
   site.Site.sync_locks,
   site.Site.make_locks,

@@ -12,7 +12,8 @@ pub fn revise(folder: Path, patience: Duration, proposal: Proposal) -> Summary {
   claim never uses Area.save
   claim never uses Site.save_design except [revise_under_lock]
   claim if proposal.is_dry_run {
-    Site.rename_squares never called
+    Site.fence never called
+      and Site.unfence never called
       and Site.save_design never called
       and Site.make_locks never called
       and Site.make_locks_folder never called
@@ -60,7 +61,7 @@ fn revise_under_lock(folder: Path, patience: Duration, proposal: Proposal) -> Su
   // The squares that are in use are never removed.
   claim before remove_squares_before(_, number) {
     Site.save_design(revision: number) returned _
-      or any Site.read(_, _, _) returned site { number == (site.revision else 0) }
+      or any Site.read(_, _, _) returned site { number == site.revision }
   }
 
   var site = Site.read(folder, patience, lock_design(folder, patience, is_shared: false))
@@ -74,16 +75,16 @@ fn revise_under_lock(folder: Path, patience: Duration, proposal: Proposal) -> Su
   // An older copy of the program knows nothing of the design's lock, and may be running now. It
   // can't begin a save once the squares have another name, and the second review waits for any that
   // it has begun. The first keeps a revision that won't go through from disturbing it.
-  if will_save and site.revision is none {
-    site.rename_squares(0)
+  if will_save and not site.is_fenced {
+    site.fence()
     seen = site.review(next, proposal.may_relax) catch e {
-      site.rename_squares(none)
+      site.unfence()
       fail e
     }
   }
 
   revised = seen.carried_to(next)
-  number = (site.revision else 0) + if will_save { 1 } else { 0 }
+  number = site.revision + if will_save { 1 } else { 0 }
   if not proposal.is_dry_run {
     if sharing is some(kept) {
       site.make_locks(next, kept)
@@ -118,9 +119,16 @@ fn Site.review(self, next: Plan, may_relax: Bool) -> Survey {
   seen
 }
 
-fn Site.rename_squares(edit self, revision: Size?) {
-  io.rename(@squares_folder(), squares_folder(@folder, revision))
-  @revision = revision
+fn Site.fence(edit self) {
+  io.rename(original_squares(@folder), numbered_squares(@folder, 0))
+  @is_fenced = true
+}
+
+fn Site.unfence(edit self) {
+  proved require @revision == 0
+
+  io.rename(numbered_squares(@folder, 0), original_squares(@folder))
+  @is_fenced = false
 }
 
 // Who may use each kind of thing that a revision makes.
@@ -150,13 +158,13 @@ fn Site.sharing(self) -> Sharing {
 
 // One that the design doesn't use may have been left by a revision that was cut short.
 fn Site.has_lock(self, square: Square) -> Bool {
-  @plan.squares.has(square) and io.exists(lock_path(@folder, file_name(square)))
+  @plan.squares.has(square) and io.exists(lock_path(@folder, square_name(square)))
 }
 
 // Each lock, and their folder, only gets its name once it's shared and synced. Otherwise a kill or
 // a power cut could leave one that no crew can open, and that a second try would take as it is.
 fn Site.make_locks(self, next: Plan, sharing: Sharing) {
-  names = next.squares.keys().filter(square => not @has_lock(square)).map(file_name)
+  names = next.squares.keys().filter(square => not @has_lock(square)).map(square_name)
   if not names.is_empty() {
     template = @template_square()
     with_draft(locks_folder(@folder), draft => {
@@ -187,13 +195,13 @@ fn Site.template_square(self) -> Path? {
 }
 
 fn Site.save_design(self, revision: Size, revised: Survey, sharing: Sharing) {
-  proved require revision > (@revision else 0)
+  proved require revision > @revision
 
   // The plan is saved last, and names the folder that has just been written.
   claim if succeeds { io.rename(durable: true) returned _ }
   claim before io.rename(from, to, _) {
     to == plan_path(@folder)
-      and Site.write_squares(to: squares_folder(@folder, revision)) returned _
+      and Site.write_squares(to: numbered_squares(@folder, revision)) returned _
       and any io.File.add(file, contents) returned _ {
         file.name == from.display() and json.means_as_saved(contents, PlanFile {
           revision,
@@ -203,7 +211,7 @@ fn Site.save_design(self, revision: Size, revised: Survey, sharing: Sharing) {
       }
   }
 
-  squares = squares_folder(@folder, revision)
+  squares = numbered_squares(@folder, revision)
   draft: Path = "{squares}/plan.json"
   (spacing, piles) = (revised.plan.spacing, revised.plan.piles)
   {
@@ -264,7 +272,7 @@ fn write_square(path: Path, positions: [Position], access: Access, template: Pat
 // again.
 fn remove_squares_before(folder: Path, revision: Size) {
   for earlier in 0..revision {
-    io.remove_tree(squares_folder(folder, earlier), durable: false) catch e {
+    io.remove_tree(numbered_squares(folder, earlier), durable: false) catch e {
       io.print_error("pileclaim: an earlier design's squares are left behind: {e.unquoted()}")
     }
   }

@@ -1,12 +1,4 @@
-// The folder that the crews share.
-//
-//     plan.json              the piles, the spacing table, and how often they've been revised
-//     squares/C_R.json       the state of each pile in one map square
-//     squares-revN/C_R.json  the same, in its place, after N revisions
-//     locks/C_R              an empty file, whose flock is that square's lock
-//     locks/rig-HASH         the same for one rig's commands
-//     locks/design           shared by the crews' commands, and held alone by a revision
-//     locks/queue            held while waiting for that one
+// Makes and reads the folder that the crews share. layout.stet says what's in it.
 //
 // A lock lasts only as long as a command, and the kernel drops it if the command dies. A claim is
 // a record in a square's file, so it outlasts any crash.
@@ -19,6 +11,10 @@ import json { Json }
 import sha256
 import system
 import ./access { Access, LostAccess }
+import ./layout {
+  lock_path, locks_folder, numbered_squares, original_squares, plan_path, square_name, square_path,
+  with_draft,
+}
 import ./map { Square, are_closer }
 import ./piles { Name, Pile, Position, State, Work }
 import ./plan { Design, PileList, Plan }
@@ -35,11 +31,14 @@ pub type Site {
   folder: Path,
   patience: Duration,
   design_lock: io.File?,  // While this is held, no other command can revise the plan.
-  revision: Size?,  // none while older versions can use the site, and then 0 until it's revised
+  revision: Size,         // how many revisions it has had
+  is_fenced: Bool,        // whether the squares have been moved to where older copies don't look
   pub readonly plan: Plan,
 }
+  claim @is_fenced or @revision == 0
 
-// Older versions of this program don't know `revision`, so they refuse a plan that has one.
+// Older copies of this program don't know `revision`, and refuse a plan that has one. So it's left
+// out until the first revision.
 data PlanFile { revision: Size? = none, spacing: Spacing, piles: List<Pile> }
 PlanFile is Json { is_saved = true }
 
@@ -51,8 +50,6 @@ fn file_text<T: Json>(value: T) -> Text {
 
   "{json.pretty(json.encode(value))}\n"
 }
-
-fn file_name(square: Square) -> Text { "{square.column}_{square.row}" }
 
 // The folder appears whole or not at all, and never replaces one that is there already. Every
 // square gets its files now, so a missing one is always damage, and never taken for clear ground.
@@ -75,34 +72,17 @@ pub fn create(folder: Path, plan: Plan) {
 
     for square, piles in plan.squares {
       positions = piles.map(pile => Position { pile, state: :planned })
-      name = file_name(square)
+      name = square_name(square)
       tree.add_file("squares/{name}.json", add => add(file_text(SquareFile { positions })))
       tree.add_file("locks/{name}", _ => {})
     }
   })
 }
 
-fn plan_path(folder: Path) -> Path { "{folder}/plan.json" }
-
-fn locks_folder(folder: Path) -> Path { "{folder}/locks" }
-
-fn lock_path(folder: Path, name: Str) -> Path { "{locks_folder(folder)}/{name}" }
-
 fn take_lock(file: io.File, patience: Duration, is_shared: Bool) {
   file.lock(patience, shared: is_shared) catch io.Error { reason: :busy, .. } {
     fail Busy { lock: file.name }
   }
-}
-
-// Passes `use` a name in `folder` that no other command has, and then removes what's left there.
-fn with_draft<E>(folder: Path, use: fn(Path) fails E | io.Error) {
-  draft: Path = "{folder}/draft-{Random.below(1 << 60)}"
-  use(draft) catch e {
-    io.remove_tree(draft, durable: false) catch _ {}
-    fail e
-  }
-
-  io.remove_tree(draft, durable: false)
 }
 
 // Crews open this lock to read and revisions to write, as they do the plan, so it's shared as the
@@ -169,13 +149,14 @@ pub fn Site.read(folder: Path, patience: Duration, take design_lock: io.File?) -
         json.means_as_saved(json.unmarked(contents), file)
           and file.spacing == result.plan.spacing
           and file.piles == result.plan.piles
-          and (file.revision else 0) == (result.revision else 0)
+          and (file.revision else 0) == result.revision
       }
     }
   }
 
-  // The first revision removes this folder after it has saved the plan, so look for it first.
-  unrevised: Size? = if io.exists(squares_folder(folder, 0)) { 0 } else { none }
+  // The first revision fences the squares off in this folder, and removes it after it has saved the
+  // plan, so look for it first.
+  has_begun_revising = io.exists(numbered_squares(folder, 0))
   path = plan_path(folder)
   saved = io.read(path)
   file = json.decode_saved<PlanFile>(saved) catch e {
@@ -186,19 +167,25 @@ pub fn Site.read(folder: Path, patience: Duration, take design_lock: io.File?) -
     fail Damaged { file: path.display(), reason: "it lists {e.name} twice" }
   }
 
-  plan = Plan(Design { spacing: file.spacing, piles })
-  Site { folder, patience, design_lock, revision: file.revision else unrevised, plan }
+  Site {
+    folder,
+    patience,
+    design_lock,
+    revision: file.revision else 0,
+    is_fenced: has_begun_revising or file.revision is not none,
+    plan: Plan(Design { spacing: file.spacing, piles }),
+  }
 }
 
-fn squares_folder(folder: Path, revision: Size?) -> Path {
-  if revision is some(number) { "{folder}/squares-rev{number}" } else { "{folder}/squares" }
+fn Site.squares_folder(self) -> Path {
+  if @is_fenced { numbered_squares(@folder, @revision) } else { original_squares(@folder) }
 }
 
-fn Site.squares_folder(self) -> Path { squares_folder(@folder, @revision) }
-
-pub fn Site.is_outdated(self) -> Bool { Site.read(@folder, @patience, none).revision != @revision }
-
-fn square_path(squares: Path, square: Square) -> Path { "{squares}/{file_name(square)}.json" }
+// Whether a revision has moved the squares since this was read.
+pub fn Site.is_outdated(self) -> Bool {
+  latest = Site.read(@folder, @patience, none)
+  latest.revision != @revision or latest.is_fenced != @is_fenced
+}
 
 fn Site.square_path(self, square: Square) -> Path { square_path(@squares_folder(), square) }
 
@@ -276,12 +263,12 @@ pub fn Site.lock_rig(self, rig: Name) -> io.File {
 fn Site.lock_square(self, square: Square) -> io.File {
   claim if succeeds { io.File.lock(shared: false) returned _ }
   claim if succeeds {
-    result.name == lock_path(@folder, file_name(square)).display()
+    result.name == lock_path(@folder, square_name(square)).display()
   }
 
   claim before io.open_to_write(_, create, _) { not create }
 
-  @lock(file_name(square), create: false) catch io.Error { reason: :missing, path, .. } {
+  @lock(square_name(square), create: false) catch io.Error { reason: :missing, path, .. } {
     fail MissingLock { path }
   }
 }
