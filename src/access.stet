@@ -25,6 +25,9 @@ pub type Access {
   rights: Map<Grantee, Rights>,  // with the mask applied, so it has no entry of its own
 }
 
+// Who may use each kind of thing that a revision makes. A square's lock is like a square.
+pub data SiteAccess { folder: Access, square: Access, plan: Access }
+
 // A file that has no ACL, or is on a disk with none, has no entries.
 fn read_acl(file: OpenFile, name: Str) -> List<Entry> {
   match FileInfo.get_attribute(file, acl.attribute) {

@@ -20,20 +20,19 @@ pub type Area {
 }
   claim @own_square.has(@position)
 
-pub fn Site.lock_area(self, pile: Pile) -> Area {
-  proved require @holds_design()
-  claim before Site.read_square(_, wanted, _) { Site.lock_square(square: wanted) returned _ }
+pub fn LockedSite.lock_area(self, pile: Pile) -> Area {
+  claim before Site.read_square(_, wanted, _) { Locks.lock_square(square: wanted) returned _ }
 
   // The Area keeps every lock that was taken.
   claim if succeeds {
-    every Site.lock_square(_, _) returned taken {
+    every Locks.lock_square(_, _) returned taken {
       result.locks.any(kept => kept.name == taken.name)
     }
   }
 
   // Every command takes its locks in the same order, so two never wait for each other.
-  claim before Site.lock_square(_, next) {
-    every Site.lock_square(_, earlier) returned _ {
+  claim before Locks.lock_square(_, next) {
+    every Locks.lock_square(_, earlier) returned _ {
       (earlier.column, earlier.row) < (next.column, next.row)
     }
   }
@@ -41,25 +40,26 @@ pub fn Site.lock_area(self, pile: Pile) -> Area {
   // The folder that holds the squares is synced after the last of them has been read.
   claim if succeeds {
     after Site.read_square(_, _, _) returned _ {
-      any io.sync(path) returned _ { path == @squares_folder() }
+      any io.sync(path) returned _ { path == @site.squares_folder() }
     }
   }
 
   // So is the one that holds the plan, in case a revision was killed as it saved that.
   claim if succeeds {
-    any io.sync(path) returned _ { path == @folder }
+    any io.sync(path) returned _ { path == @site.folder }
   }
 
   // The site's own name is synced too, since nothing in the site lasts without it.
   claim if succeeds {
     any io.real_path(given) returned real {
-      given == @folder and any io.sync_parent(path) returned _ { path == system.any_path(real) }
+      given == @site.folder
+        and any io.sync_parent(path) returned _ { path == system.any_path(real) }
     }
   }
 
   claim if succeeds { last Clock.now returned time and time == result.now }
   claim if succeeds {
-    result.position.pile == pile and result.spacing == @plan.spacing
+    result.position.pile == pile and result.spacing == @site.plan.spacing
   }
 
   // The file that a save will replace is the one that the pile's own square was read from.
@@ -84,37 +84,37 @@ pub fn Site.lock_area(self, pile: Pile) -> Area {
 
   // No pile that any row of the table reaches is left out, whichever square it's in.
   claim if succeeds {
-    every other in @plan.piles, row in @plan.spacing.rows {
+    every other in @site.plan.piles, row in @site.plan.spacing.rows {
       if other != pile and are_closer(other.center, pile.center, row.distance) {
         result.neighbors.any(neighbor => neighbor.pile == other)
       }
     }
   }
 
-  var locks = List<io.File>(), positions = List<Position>(), own_square = List<Position>()
-  home = pile.center.square(@plan.side)
-  around = pile.center.squares_around(@plan.side)
+  var held = List<io.File>(), positions = List<Position>(), own_square = List<Position>()
+  home = pile.center.square(@site.plan.side)
+  around = pile.center.squares_around(@site.plan.side)
   for at, square in around {
-    invariant every other in @plan.piles {
-      if around[..at].has(other.center.square(@plan.side)) {
+    invariant every other in @site.plan.piles {
+      if around[..at].has(other.center.square(@site.plan.side)) {
         positions.any(position => position.pile == other)
       }
     }
 
-    piles = @plan.squares.get(square) else continue
-    locks.push(@lock_square(square))
-    found = @read_square(square, piles)
+    piles = @site.plan.squares.get(square) else continue
+    held.push(@locks.lock_square(square))
+    found = @site.read_square(square, piles)
     if square == home { own_square = found }
     positions.append(found)
   }
 
-  @sync_names()
+  @site.sync_names()
 
   Area {
-    locks,
-    path: @square_path(home),
+    locks: held,
+    path: @site.square_path(home),
     own_square,
-    spacing: @plan.spacing,
+    spacing: @site.plan.spacing,
     position: own_square.first_where(other => other.pile == pile)
       else panic("the pile is from the plan"),
     neighbors: positions.filter(other => other.pile != pile),

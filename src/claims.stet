@@ -1,8 +1,9 @@
 // Carries out a rig's requests and reports, each in that rig's turn.
+import ./locks { Locks }
 import ./map { Point, squared_distance }
 import ./piles { Name, Pile, Position, State }
 import ./reports { Report }
-import ./site { Area, Receipt, Site, is_saved_and_clear }
+import ./site { Area, LockedSite, Receipt, Site, is_saved_and_clear }
 import ./survey { Reach, Survey }
 import ./zones { Obstacle, break_a_row }
 
@@ -71,14 +72,13 @@ spec fn has_changed(seen: Survey, area: Area) -> Bool {
 
 // A rig holds one unreported claim at a time. So a crew whose command died before it answered can
 // ask again, and learns which pile it has.
-pub fn request(site: Site, rig: Name, wish: Wish) -> Reply {
-  proved require site.holds_design()
+pub fn request(locked: LockedSite, rig: Name, wish: Wish) -> Reply {
   claim if succeeds and result is :granted(pile) | :granted_before(pile) {
     is_saved_and_clear(pile, rig) and if wish is :exactly(wanted) { pile == wanted }
   }
 
   // A rig that was seen to hold a claim gets no other, and it's only looked for in the rig's turn.
-  claim before Site.survey(_) { Site.lock_rig(rig: rig) returned _ }
+  claim before Site.survey(_) { Locks.lock_rig(rig: rig) returned _ }
   claim if succeeds and result is :granted(pile) | :granted_before(pile) {
     last Site.survey returned seen and (seen.holds_nothing(rig) or seen.holds(rig, pile))
   }
@@ -96,7 +96,7 @@ pub fn request(site: Site, rig: Name, wish: Wish) -> Reply {
     if result is :holds_another(held) {
       held != wanted and last Site.survey returned seen and seen.holds(rig, held)
     } else {
-      any Site.lock_area(_, _) returned area {
+      any LockedSite.lock_area(_, _) returned area {
         area.position.pile == wanted and result.is_right(area, rig)
       }
     }
@@ -105,22 +105,22 @@ pub fn request(site: Site, rig: Name, wish: Wish) -> Reply {
   // The survey and the check under the locks agree, so it only looks again if something changed.
   claim before Site.survey(_) {
     after Site.survey(_) returned seen {
-      any Site.lock_area(_, _) returned area { has_changed(seen, area) }
+      any LockedSite.lock_area(_, _) returned area { has_changed(seen, area) }
     }
   }
 
-  _turn = site.lock_rig(rig)
+  _turn = locked.locks.lock_rig(rig)
   loop {
-    seen = site.survey()
+    seen = locked.site.survey()
     if seen.held_by(rig) is some(held) {
       if wish is :exactly(pile) and pile != held { return :holds_another(held) }
-      reply = try_pile(site, rig, held)
+      reply = try_pile(locked, rig, held)
       if reply is not :taken(_) { return reply }
       continue  // Another rig has just reported a hole there, so this one may claim again.
     }
 
     match wish {
-      :exactly(pile) => return try_pile(site, rig, pile)
+      :exactly(pile) => return try_pile(locked, rig, pile)
       :near(rig_at, within) => {
         best = seen.best(rig_at.center, within) else {
           nearest = seen.remaining().min_by(pile => squared_distance(pile.center, rig_at.center))
@@ -131,7 +131,7 @@ pub fn request(site: Site, rig: Name, wish: Wish) -> Reply {
           return :blocked(best.pile, seen.obstacles(best.pile), best.opening)
         }
 
-        reply = try_pile(site, rig, best.pile)
+        reply = try_pile(locked, rig, best.pile)
         if reply.may_drill() { return reply }
         // Another crew got there between the survey and the locks, so look again.
       }
@@ -139,22 +139,21 @@ pub fn request(site: Site, rig: Name, wish: Wish) -> Reply {
   }
 }
 
-fn try_pile(site: Site, rig: Name, pile: Pile) -> Reply {
-  proved require site.holds_design()
+fn try_pile(locked: LockedSite, rig: Name, pile: Pile) -> Reply {
   claim if succeeds and result is :granted(given) | :granted_before(given) {
     given == pile and is_saved_and_clear(pile, rig)
   }
 
   claim if succeeds {
-    any Site.lock_area(_, _) returned area {
+    any LockedSite.lock_area(_, _) returned area {
       area.position.pile == pile
-        and area.spacing == site.plan.spacing
+        and area.spacing == locked.site.plan.spacing
         and area.neighbors.all(other => other.pile != pile)
         and result.is_right(area, rig)
     }
   }
 
-  area = site.lock_area(pile)
+  area = locked.lock_area(pile)
   (position, now) = (area.position, area.now)
   spec ground = area.ground()
   match area.claim_for(rig) {
@@ -170,24 +169,27 @@ fn try_pile(site: Site, rig: Name, pile: Pile) -> Reply {
 }
 
 // The rig's lock keeps its own report from ending the claim that a request has just found.
-pub fn report(site: Site, pile: Pile, news: Report) -> Receipt {
-  proved require site.holds_design()
-  claim before Site.lock_area(_, _) { Site.lock_rig(rig: news.rig) returned _ }
+pub fn report(locked: LockedSite, pile: Pile, news: Report) -> Receipt {
+  claim before LockedSite.lock_area(_, _) { Locks.lock_rig(rig: news.rig) returned _ }
 
   // No pour is missed for being in another square: a pile that wasn't read couldn't break the
   // table with this one, whatever its state.
   claim if succeeds {
-    any Site.lock_area(_, _) returned area {
-      result.clashing_pours
-          == area.neighbors.filter(other => break_a_row(site.plan.spacing, result.position, other))
-        and every other in site.plan.piles, state: State {
-          if break_a_row(site.plan.spacing, result.position, Position { pile: other, state }) {
+    any LockedSite.lock_area(_, _) returned area {
+      result.clashing_pours == area.neighbors.filter(
+        other => break_a_row(locked.site.plan.spacing, result.position, other)
+      )
+        and every other in locked.site.plan.piles, state: State {
+          if break_a_row(locked.site.plan.spacing, result.position, Position {
+            pile: other,
+            state,
+          }) {
             other == pile or area.neighbors.any(neighbor => neighbor.pile == other)
           }
         }
     }
   }
 
-  _turn = site.lock_rig(news.rig)
-  site.lock_area(pile).record(news)
+  _turn = locked.locks.lock_rig(news.rig)
+  locked.lock_area(pile).record(news)
 }

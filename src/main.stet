@@ -7,12 +7,13 @@ import io
 import system
 import ./access { LostAccess }
 import ./claims { Wish }
+import ./locks { Busy, MissingLock }
 import ./piles { Name, Pile }
 import ./plan { Design, NoSuchPile, PileList, Plan }
 import ./reports { Finding, Report }
 import ./revision { Objections, Proposal }
 import ./sheets { BadSheet }
-import ./site { Busy, Damaged, MissingLock, Refused, Site, is_recorded, is_saved_and_clear }
+import ./site { Damaged, LockedSite, Refused, Site, is_recorded, is_saved_and_clear }
 import ./survey { Reach }
 import ./wording
 import ./zones { loses_its_zone }
@@ -21,17 +22,17 @@ import ./zones { loses_its_zone }
 // the rules, or by a revision.
 claim never uses files except [
   files.read,
+  locks.lock_whole_site,
+  locks.Locks.lock,
+  locks.make_files,
+  locks.make_folder,
+  locks.sync_folder,
   site.create,
-  site.lock_whole_site,
-  site.Site.lock,
   site.Site.sync_names,
   site.Area.save,
   site.Site.fence,
   site.Site.unfence,
   site.Site.sharing,
-  site.Site.sync_locks,
-  site.Site.make_locks,
-  site.Site.make_locks_folder,
   site.Site.save_design,
   site.remove_squares_before,
 ]
@@ -214,20 +215,18 @@ spec fn is_true_grant(text: [u8], wanted: Name?, rig: Name) -> Bool {
     and (wanted is none or wanted == pile.name)
 }
 
-fn claim_pile(site: Site, name: Name?, options: Claim) -> Answer {
-  proved require site.holds_design()
+fn claim_pile(locked: LockedSite, name: Name?, options: Claim) -> Answer {
   claim if succeeds and result.outcome is :done { is_true_grant(result.text, name, options.rig) }
 
-  reply = claims.request(site, options.rig, wish(site.plan, name, options))
+  reply = claims.request(locked, options.rig, wish(locked.site.plan, name, options))
   outcome: Outcome = if reply.may_drill() { :done } else { :refused }
   Answer { outcome, text: wording.reply_text(reply, options.rig) }
 }
 
-fn record(site: Site, name: Name, report: Report) -> Answer {
-  proved require site.holds_design()
+fn record(locked: LockedSite, name: Name, report: Report) -> Answer {
   claim if succeeds and result.outcome is :done { is_recorded(name, report) }
 
-  receipt = claims.report(site, site.plan.pile(name), report) catch Refused(refused) {
+  receipt = claims.report(locked, locked.site.plan.pile(name), report) catch Refused(refused) {
     return Answer { outcome: :refused, text: wording.refusal_text(refused) }
   }
 
@@ -239,7 +238,7 @@ fn record(site: Site, name: Name, report: Report) -> Answer {
 fn status(folder: Path) -> Answer {
   loop {
     stat = io.stat(folder)
-    site = Site.read(folder, 0s, none)
+    site = Site.read(folder)
     seen = site.survey() catch e {
       if site.is_outdated() or io.stat(folder) != stat { continue }
       fail e
@@ -249,7 +248,7 @@ fn status(folder: Path) -> Answer {
   }
 }
 
-fn Options.open_site(self) -> Site { Site.open(@site.path(), @wait) }
+fn Options.open_site(self) -> LockedSite { LockedSite.open(@site.path(), @wait, :crew) }
 
 fn run(options: Options) -> Answer {
   match options.command {

@@ -15,23 +15,23 @@ pub fn revise(folder: Path, patience: Duration, proposal: Proposal) -> Summary {
     Site.fence never called
       and Site.unfence never called
       and Site.save_design never called
-      and Site.make_locks never called
-      and Site.make_locks_folder never called
+      and locks.make_files never called
+      and locks.make_folder never called
       and remove_squares_before never called
   }
 
   // With no folder there's no lock to take, and no crew can work. Only a revision that will go
   // through may make it, so this one is tried first without a lock.
-  if not io.exists(locks_folder(folder)) {
+  if not locks.has_folder(folder) {
     {
-      site = Site.read(folder, patience, none)
+      site = Site.read(folder)
       next = Plan(proposal.design(site.plan))
       seen = site.review(next, proposal.may_relax)
       sharing = site.sharing()
       if proposal.is_dry_run { return revision.summary(site.plan, seen.carried_to(next)) }
-      site.make_locks_folder(sharing)
+      locks.make_folder(folder, sharing)
     } catch e {
-      if not io.exists(locks_folder(folder)) { fail e }  // Otherwise another revision has begun.
+      if not locks.has_folder(folder) { fail e }  // Otherwise another revision has begun.
     }
   }
 
@@ -39,7 +39,7 @@ pub fn revise(folder: Path, patience: Duration, proposal: Proposal) -> Summary {
 }
 
 fn revise_under_lock(folder: Path, patience: Duration, proposal: Proposal) -> Summary {
-  claim before Site.read(_, _, _) { lock_design(is_shared: false) returned _ }
+  claim before Site.read(_) { Locks.new(holder: :revision) returned _ }
 
   // What's saved is the design that was asked for, with all the work that was last read and no
   // other.
@@ -61,54 +61,55 @@ fn revise_under_lock(folder: Path, patience: Duration, proposal: Proposal) -> Su
   // The squares that are in use are never removed.
   claim before remove_squares_before(_, number) {
     Site.save_design(revision: number) returned _
-      or any Site.read(_, _, _) returned site { number == site.revision }
+      or any Site.read(_) returned site { number == site.revision }
   }
 
-  var site = Site.read(folder, patience, lock_design(folder, patience, is_shared: false))
-  next = Plan(proposal.design(site.plan))
-  is_changed = next.design() != site.plan.design()
+  var locked = LockedSite.open(folder, patience, :revision)
+  next = Plan(proposal.design(locked.site.plan))
+  is_changed = next.design() != locked.site.plan.design()
   will_save = is_changed and not proposal.is_dry_run
-  var seen = site.review(next, proposal.may_relax)
-  makes_files = is_changed or next.squares.any((square, _) => not site.has_lock(square))
-  sharing: Sharing? = if makes_files { site.sharing() } else { none }
+  var seen = locked.review(next, proposal.may_relax)
+  makes_files = is_changed or next.squares.any((square, _) => not locks.has_file(folder, square))
+  sharing: SiteAccess? = if makes_files { locked.site.sharing() } else { none }
 
   // An older copy of the program knows nothing of the design's lock, and may be running now. It
   // can't begin a save once the squares have another name, and the second review waits for any that
   // it has begun. The first keeps a revision that won't go through from disturbing it.
-  if will_save and not site.is_fenced {
-    site.fence()
-    seen = site.review(next, proposal.may_relax) catch e {
-      site.unfence()
+  if will_save and not locked.site.is_fenced {
+    locked.site.fence()
+    seen = locked.review(next, proposal.may_relax) catch e {
+      locked.site.unfence()
       fail e
     }
   }
 
   revised = seen.carried_to(next)
-  number = site.revision + if will_save { 1 } else { 0 }
+  number = locked.site.revision + if will_save { 1 } else { 0 }
   if not proposal.is_dry_run {
     if sharing is some(kept) {
-      site.make_locks(next, kept)
-      if will_save { site.save_design(number, revised, kept) }
+      locked.site.make_locks(next, kept)
+      if will_save { locked.site.save_design(number, revised, kept) }
     } else {
-      site.sync_locks()  // An earlier try may have made them, and been killed before its sync.
+      // An earlier try may have made them, and been killed before its sync.
+      locks.sync_folder(folder)
     }
 
     remove_squares_before(folder, number)
   }
 
-  revision.summary(site.plan, revised)
+  revision.summary(locked.site.plan, revised)
 }
 
-// Reads the site once each square's lock has been free, and fails if it can't take the new plan. It
-// locks one square at a time, since a site may have more than a program can have open files.
+fn LockedSite.review(self, next: Plan, may_relax: Bool) -> Survey {
+  @locks.wait_for_squares(@site.plan)
+  @site.review(next, may_relax)
+}
+
+// Reads the site, and fails if it can't take the new plan.
 fn Site.review(self, next: Plan, may_relax: Bool) -> Survey {
   claim if succeeds { last Site.survey returned seen and identical(seen, result) }
   claim if succeeds {
     identical(result.plan, @plan) and is_harmless(result, next, may_relax)
-  }
-
-  for square, _ in @plan.squares {
-    _ = @lock_square(square) catch MissingLock(_) { continue }
   }
 
   seen = @survey()
@@ -131,14 +132,11 @@ fn Site.unfence(edit self) {
   @is_fenced = false
 }
 
-// Who may use each kind of thing that a revision makes.
-data Sharing { folder: Access, square: Access, plan: Access }
-
 // Fails with LostAccess if this account can't make files that are shared as the site's are.
-fn Site.sharing(self) -> Sharing {
+fn Site.sharing(self) -> SiteAccess {
   plan_access = Access.of_files(@folder, [plan_path(@folder)])
   squares = @plan.squares.map((square, _) => @square_path(square))
-  sharing = Sharing {
+  sharing = SiteAccess {
     folder: Access.of_folder(@folder, @squares_folder()),
     square: if squares.is_empty() { plan_access } else { Access.of_files(@folder, squares) },
     plan: plan_access,
@@ -156,45 +154,19 @@ fn Site.sharing(self) -> Sharing {
   sharing
 }
 
-// One that the design doesn't use may have been left by a revision that was cut short.
-fn Site.has_lock(self, square: Square) -> Bool {
-  @plan.squares.has(square) and io.exists(lock_path(@folder, square_name(square)))
-}
-
-// Each lock, and their folder, only gets its name once it's shared and synced. Otherwise a kill or
-// a power cut could leave one that no crew can open, and that a second try would take as it is.
-fn Site.make_locks(self, next: Plan, sharing: Sharing) {
-  names = next.squares.keys().filter(square => not @has_lock(square)).map(square_name)
-  if not names.is_empty() {
-    template = @template_square()
-    with_draft(locks_folder(@folder), draft => {
-      sharing.folder.make_folder(draft)
-      for name in names { sharing.square.make_file("{draft}/{name}", template).close() }
-
-      io.sync_tree(draft)
-      for name in names {
-        io.rename("{draft}/{name}", lock_path(@folder, name), durable: false)
-      }
-    })
-  }
-
-  @sync_locks()
-}
-
-fn Site.sync_locks(self) { io.sync(locks_folder(@folder)) }
-
-fn Site.make_locks_folder(self, sharing: Sharing) {
-  with_draft(@folder, draft => {
-    sharing.folder.make_folder(draft)
-    io.rename_new(draft, locks_folder(@folder))
-  })
+// A square that's new to the design gets a new lock even if it has one, since that may have been
+// left by a revision that was cut short.
+fn Site.make_locks(self, next: Plan, access: SiteAccess) {
+  needed = next.squares.keys()
+    .filter(square => not @plan.squares.has(square) or not locks.has_file(@folder, square))
+  locks.make_files(@folder, needed, access, @template_square())
 }
 
 fn Site.template_square(self) -> Path? {
   @plan.squares.keys().first().map(square => @square_path(square))
 }
 
-fn Site.save_design(self, revision: Size, revised: Survey, sharing: Sharing) {
+fn Site.save_design(self, revision: Size, revised: Survey, sharing: SiteAccess) {
   proved require revision > @revision
 
   // The plan is saved last, and names the folder that has just been written.
@@ -230,7 +202,7 @@ fn Site.save_design(self, revision: Size, revised: Survey, sharing: Sharing) {
   io.rename(draft, plan_path(@folder))
 }
 
-fn Site.write_squares(self, to: Path, revised: Survey, sharing: Sharing) {
+fn Site.write_squares(self, to: Path, revised: Survey, sharing: SiteAccess) {
   claim if succeeds {
     every square, listed in revised.squares {
       any write_square(path, positions, _, _) returned _ {

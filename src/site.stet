@@ -1,17 +1,15 @@
 // Makes and reads the folder that the crews share. layout.stet says what's in it.
 part area, revising
 
-import codec
 import file_trees
 import io
 import json { Json }
-import sha256
 import system
-import ./access { Access, LostAccess }
+import ./access { Access, SiteAccess }
 import ./layout {
-  lock_path, locks_folder, numbered_squares, original_squares, plan_path, square_name, square_path,
-  with_draft,
+  numbered_squares, original_squares, plan_path, square_name, square_path, with_draft,
 }
+import ./locks { Holder, Locks }
 import ./map { Square, are_closer }
 import ./piles { Name, Pile, Position, State, Work }
 import ./plan { Design, PileList, Plan }
@@ -19,18 +17,20 @@ import ./spacing { Spacing }
 import ./survey { Survey }
 
 pub data Damaged { file: Text, reason: Text }
-pub data Busy { lock: Text }
-pub data MissingLock { path: Text }  // a square's, or the folder of them all
 
+// The plan as it was read, and where its squares are. Reading it takes no lock.
 pub type Site {
   folder: Path,
-  patience: Duration,
-  design_lock: io.File?,  // While this is held, no other command can revise the plan.
-  revision: Size,         // how many revisions it has had
-  is_fenced: Bool,        // whether the squares have been moved to where older copies don't look
+  revision: Size,   // how many revisions it has had
+  is_fenced: Bool,  // whether the squares have been moved to where older copies don't look
   pub readonly plan: Plan,
 }
   claim @is_fenced or @revision == 0
+
+// A site whose design is locked, so that no other command can revise it while this is held. Only
+// this can check and save a crew's work.
+pub type LockedSite { pub readonly locks: Locks, pub readonly site: Site }
+  claim @locks.folder == @site.folder
 
 // Older copies of this program don't know `revision`, and refuse a plan that has one. So it's left
 // out until the first revision.
@@ -74,69 +74,15 @@ pub fn create(folder: Path, plan: Plan) {
   })
 }
 
-fn take_lock(file: io.File, patience: Duration, is_shared: Bool) {
-  file.lock(patience, shared: is_shared) catch io.Error { reason: :busy, .. } {
-    fail Busy { lock: file.name }
-  }
+// `patience` is how long to wait for each lock.
+pub fn LockedSite.open(folder: Path, patience: Duration, holder: Holder) -> LockedSite {
+  claim before Site.read(_) { Locks.new(holder: holder) returned _ }
+
+  held = Locks(folder, patience, holder)
+  LockedSite { locks: held, site: Site.read(folder) }
 }
 
-// Crews open this lock to read and revisions to write, as they do the plan, so it's shared as the
-// plan is. It only gets its name after that, or a kill could leave one that nobody else can open.
-fn make_site_lock(folder: Path, path: Path, is_for_crew: Bool) {
-  _ = io.open(plan_path(folder))  // Nothing is made in a folder that isn't a site.
-  locks = locks_folder(folder)
-  if not io.exists(locks) { fail MissingLock { path: locks.display() } }
-
-  access = Access.of_files(folder, [plan_path(folder)]).writable_by_owner()
-  with_draft(locks, draft => {
-    // A crew's hole has to be recorded, even if the site's owner then can't write this lock. On
-    // a disk with no ACLs the draft is then left with the crew's umask, and is used as it is.
-    _ = access.make_file(draft) catch LostAccess(lost) {
-      if not is_for_crew or lost is not :owner(_) { fail lost }
-    }
-
-    io.rename_new(draft, path) catch io.Error { reason: :exists, .. } {}
-  })
-}
-
-// A site from an older version doesn't have these two locks yet.
-fn lock_whole_site(folder: Path, name: Str, patience: Duration, is_shared: Bool) -> io.File {
-  claim never uses files except [files.read, make_site_lock, io.open_to_write, io.File.lock]
-
-  path = lock_path(folder, name)
-  if not io.exists(path) { make_site_lock(folder, path, is_for_crew: is_shared) }
-  file = if is_shared { io.open(path) } else { io.open_to_write(path, create: false) }
-  take_lock(file, patience, is_shared)
-  file
-}
-
-// Take this before any other lock. Crews whose commands kept overlapping could keep a revision out
-// for good, so once one is waiting, they queue behind it.
-fn lock_design(folder: Path, patience: Duration, is_shared: Bool) -> io.File {
-  claim if succeeds { result.name == lock_path(folder, "design").display() }
-  claim if succeeds {
-    any io.File.lock(file, _, shared) returned _ {
-      file.name == result.name and shared == is_shared
-    }
-  }
-
-  _queue = lock_whole_site(folder, "queue", patience, is_shared)
-  lock_whole_site(folder, "design", patience, is_shared)
-}
-
-pub spec fn Site.holds_design(self) -> Bool {
-  @design_lock is some(file) and file.name == lock_path(@folder, "design").display()
-}
-
-// For a crew's command. `patience` is how long to wait for each lock.
-pub fn Site.open(folder: Path, patience: Duration) -> Site {
-  claim before Site.read(_, _, _) { lock_design returned _ }
-  claim if succeeds { result.holds_design() }
-
-  Site.read(folder, patience, lock_design(folder, patience, is_shared: true))
-}
-
-pub fn Site.read(folder: Path, patience: Duration, take design_lock: io.File?) -> Site {
+pub fn Site.read(folder: Path) -> Site {
   // The piles and the table are the ones in the plan's file.
   claim if succeeds {
     any io.read(from, _) returned contents {
@@ -164,8 +110,6 @@ pub fn Site.read(folder: Path, patience: Duration, take design_lock: io.File?) -
 
   Site {
     folder,
-    patience,
-    design_lock,
     revision: file.revision else 0,
     is_fenced: has_begun_revising or file.revision is not none,
     plan: Plan(Design { spacing: file.spacing, piles }),
@@ -178,7 +122,7 @@ fn Site.squares_folder(self) -> Path {
 
 // Whether a revision has moved the squares since this was read.
 pub fn Site.is_outdated(self) -> Bool {
-  latest = Site.read(@folder, @patience, none)
+  latest = Site.read(@folder)
   latest.revision != @revision or latest.is_fenced != @is_fenced
 }
 
@@ -232,39 +176,6 @@ pub fn Site.survey(self) -> Survey {
     for square, piles in @plan.squares { squares[square] = @read_square(square, piles) }
     now = Clock.now()
     if @square_stats() == stats { return Survey(@plan, squares, now) }
-  }
-}
-
-// Files are locked, and not folders, since a folder's lock doesn't reach other machines on NFS.
-fn Site.lock(self, name: Str, create: Bool) -> io.File {
-  claim never uses files except [io.open_to_write, io.File.lock]
-  claim if succeeds { result.name == lock_path(@folder, name).display() }
-  claim if succeeds {
-    any io.File.lock(file, _, is_shared) returned _ { file.name == result.name and not is_shared }
-  }
-
-  file = io.open_to_write(lock_path(@folder, name), create: create, durable: false)
-  take_lock(file, @patience, is_shared: false)
-  file
-}
-
-// Keeps out the rig's other commands until the result is dropped. Take it before any square's lock.
-pub fn Site.lock_rig(self, rig: Name) -> io.File {
-  @lock("rig-{codec.hex(sha256.sha256(rig))}", create: true)
-}
-
-// A crew doesn't make a lock file that has gone, because someone may still hold the old one. Only a
-// revision does, once people have stopped all commands.
-fn Site.lock_square(self, square: Square) -> io.File {
-  claim if succeeds { io.File.lock(shared: false) returned _ }
-  claim if succeeds {
-    result.name == lock_path(@folder, square_name(square)).display()
-  }
-
-  claim before io.open_to_write(_, create, _) { not create }
-
-  @lock(square_name(square), create: false) catch io.Error { reason: :missing, path, .. } {
-    fail MissingLock { path }
   }
 }
 
