@@ -8,6 +8,7 @@ import io
 import system { OpenFile }
 import unix { FileControl, FileInfo, Process, ProcessControl }
 import ./acl { Entry, Grantee, Rights }
+import ./layout { with_draft }
 
 // Why a new file can't allow all that the old ones did.
 pub type LostAccess = owner(id: Int) | group(id: Int) | mixed_groups
@@ -165,7 +166,7 @@ fn Access.acl_entries(self) -> List<Entry> {
 }
 
 // Whether this account is sure to be able to give it.
-pub fn Access.is_own(self) -> Bool {
+fn Access.is_own(self) -> Bool {
   @owner == Process.user()
     and (@group == Process.group() or (Process.groups() is :ok(groups) and groups.has(@group)))
 }
@@ -237,4 +238,16 @@ pub fn Access.make_folder(self, path: Path) {
 
   _ = ProcessControl.umask(umask)
   @give(io.Folder.open_to_edit(path).handle, path.display())
+}
+
+// Fails with LostAccess if this account can't make files with this access. Only the kernel can say
+// what it may do with files that aren't its own, so this makes a trial folder, and then removes it.
+pub fn SiteAccess.try_in(self, site: Path) {
+  if [@folder, @square, @plan].all(each => each.is_own()) { return }
+
+  with_draft(site, trial => {
+    @folder.make_folder(trial)
+    _ = @square.make_file("{trial}/square")
+    _ = @plan.make_file("{trial}/plan")
+  })
 }

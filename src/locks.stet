@@ -107,6 +107,11 @@ pub fn has_file(folder: Path, square: Square) -> Bool {
   io.exists(lock_path(folder, square_name(square)))
 }
 
+// This leaves out the locks that any command can make.
+pub fn are_all_there(folder: Path, plan: Plan) -> Bool {
+  has_folder(folder) and plan.squares.all((square, _) => has_file(folder, square))
+}
+
 // Crews open this lock to read and revisions to write, as they do the plan, so it has the plan's
 // access. It only gets its name after that, or a kill could leave one that nobody else can open.
 fn make_whole_site_lock(folder: Path, path: Path, holder: Holder) {

@@ -22,6 +22,7 @@ import ./zones { loses_its_zone }
 // the rules, or by a revision.
 claim never uses files except [
   files.read,
+  access.SiteAccess.try_in,
   locks.lock_whole_site,
   locks.Locks.lock,
   locks.make_files,
@@ -32,7 +33,6 @@ claim never uses files except [
   site.Area.save,
   site.Site.fence,
   site.Site.unfence,
-  site.Site.sharing,
   site.Site.save_design,
   site.remove_squares_before,
 ]

@@ -2,9 +2,20 @@
 //
 // A new table can change every map square, so a revision writes them all to a new folder, which
 // nobody reads until plan.json names it. Saving that one file is the whole change.
+//
+// Every revision is first rehearsed, which finds any reason to refuse it and leaves the site as it
+// was. A dry run stops there.
 part of site
 
 import ./revision { Proposal, Summary, is_harmless }
+
+// A revision that nothing refuses: the site as it was seen, the new plan, and what's left to do.
+data Rehearsal { seen: Survey, next: Plan, job: Job }
+
+type Job =
+  | nothing                     // The site has that design already, and all its locks.
+  | mend_locks(SiteAccess)      // It has that design, but has lost some locks.
+  | replace_design(SiteAccess)  // It has another design, and may have lost locks too.
 
 // Fails with the Objections if it's refused.
 pub fn revise(folder: Path, patience: Duration, proposal: Proposal) -> Summary {
@@ -21,15 +32,15 @@ pub fn revise(folder: Path, patience: Duration, proposal: Proposal) -> Summary {
   }
 
   // With no folder there's no lock to take, and no crew can work. Only a revision that will go
-  // through may make it, so this one is tried first without a lock.
+  // through may make it, so this one is rehearsed without a lock.
   if not locks.has_folder(folder) {
     {
       site = Site.read(folder)
-      next = Plan(proposal.design(site.plan))
-      seen = site.review(next, proposal.may_relax)
-      sharing = site.sharing()
-      if proposal.is_dry_run { return revision.summary(site.plan, seen.carried_to(next)) }
-      locks.make_folder(folder, sharing)
+      rehearsal = site.rehearse(proposal)
+      if proposal.is_dry_run { return rehearsal.summary() }
+      if rehearsal.job is :mend_locks(access) | :replace_design(access) {
+        locks.make_folder(folder, access)
+      }
     } catch e {
       if not locks.has_folder(folder) { fail e }  // Otherwise another revision has begun.
     }
@@ -64,49 +75,56 @@ fn revise_under_lock(folder: Path, patience: Duration, proposal: Proposal) -> Su
       or any Site.read(_) returned site { number == site.revision }
   }
 
-  var locked = LockedSite.open(folder, patience, :revision)
-  next = Plan(proposal.design(locked.site.plan))
-  is_changed = next.design() != locked.site.plan.design()
-  will_save = is_changed and not proposal.is_dry_run
-  var seen = locked.review(next, proposal.may_relax)
-  makes_files = is_changed or next.squares.any((square, _) => not locks.has_file(folder, square))
-  sharing: SiteAccess? = if makes_files { locked.site.sharing() } else { none }
+  locked = LockedSite.open(folder, patience, :revision)
+  site = locked.site
+  locked.locks.wait_for_squares(site.plan)  // An older copy of the program takes only these.
+  rehearsal = site.rehearse(proposal)
+  if proposal.is_dry_run { return rehearsal.summary() }
 
-  // An older copy of the program knows nothing of the design's lock, and may be running now. It
-  // can't begin a save once the squares have another name, and the second review waits for any that
-  // it has begun. The first keeps a revision that won't go through from disturbing it.
-  if will_save and not locked.site.is_fenced {
-    locked.site.fence()
-    seen = locked.review(next, proposal.may_relax) catch e {
-      locked.site.unfence()
-      fail e
-    }
+  match rehearsal.job {
+    :nothing => locks.sync_folder(folder)  // An earlier try may have been killed before its sync.
+    :mend_locks(access) => site.make_locks(site.plan, access)
+    :replace_design(access) => return locked.replace_design(rehearsal, access, proposal.may_relax)
   }
 
-  revised = seen.carried_to(next)
-  number = locked.site.revision + if will_save { 1 } else { 0 }
-  if not proposal.is_dry_run {
-    if sharing is some(kept) {
-      locked.site.make_locks(next, kept)
-      if will_save { locked.site.save_design(number, revised, kept) }
-    } else {
-      // An earlier try may have made them, and been killed before its sync.
-      locks.sync_folder(folder)
-    }
+  remove_squares_before(folder, site.revision)  // An earlier try may have left them.
+  rehearsal.summary()
+}
 
-    remove_squares_before(folder, number)
+// Fails with the Objections, or else with LostAccess if this account can't make the files it needs.
+fn Site.rehearse(self, proposal: Proposal) -> Rehearsal {
+  claim if succeeds {
+    last Site.survey returned seen and identical(seen, result.seen)
   }
 
-  revision.summary(locked.site.plan, revised)
+  claim if succeeds {
+    identical(result.seen.plan, @plan)
+      and result.next.design() == proposal.design(@plan)
+      and is_harmless(result.seen, result.next, proposal.may_relax)
+  }
+
+  claim if succeeds {
+    (result.job is :replace_design(_)) == (result.next.design() != @plan.design())
+  }
+
+  next = Plan(proposal.design(@plan))
+  seen = @review(next, proposal.may_relax)
+  is_same_design = next.piles == @plan.piles and next.spacing == @plan.spacing
+  if is_same_design and locks.are_all_there(@folder, @plan) {
+    return Rehearsal { seen, next, job: :nothing }
+  }
+
+  access = @read_access()
+  access.try_in(@folder)
+  job: Job = if is_same_design { :mend_locks(access) } else { :replace_design(access) }
+  Rehearsal { seen, next, job }
 }
 
-fn LockedSite.review(self, next: Plan, may_relax: Bool) -> Survey {
-  @locks.wait_for_squares(@site.plan)
-  @site.review(next, may_relax)
-}
+fn Rehearsal.summary(self) -> Summary { revision.summary(@seen.plan, @seen.carried_to(@next)) }
 
 // Reads the site, and fails if it can't take the new plan.
 fn Site.review(self, next: Plan, may_relax: Bool) -> Survey {
+  from self
   claim if succeeds { last Site.survey returned seen and identical(seen, result) }
   claim if succeeds {
     identical(result.plan, @plan) and is_harmless(result, next, may_relax)
@@ -120,38 +138,57 @@ fn Site.review(self, next: Plan, may_relax: Bool) -> Survey {
   seen
 }
 
-fn Site.fence(edit self) {
-  io.rename(original_squares(@folder), numbered_squares(@folder, 0))
-  @is_fenced = true
-}
-
-fn Site.unfence(edit self) {
-  proved require @revision == 0
-
-  io.rename(numbered_squares(@folder, 0), original_squares(@folder))
-  @is_fenced = false
-}
-
-// Fails with LostAccess if this account can't make files that are shared as the site's are.
-fn Site.sharing(self) -> SiteAccess {
+fn Site.read_access(self) -> SiteAccess {
   plan_access = Access.of_files(@folder, [plan_path(@folder)])
   squares = @plan.squares.map((square, _) => @square_path(square))
-  sharing = SiteAccess {
+  SiteAccess {
     folder: Access.of_folder(@folder, @squares_folder()),
     square: if squares.is_empty() { plan_access } else { Access.of_files(@folder, squares) },
     plan: plan_access,
   }
+}
 
-  // Only the kernel can say what else this account may do, so that's tried before anything changes.
-  if not [sharing.folder, sharing.square, sharing.plan].all(each => each.is_own()) {
-    with_draft(@folder, trial => {
-      sharing.folder.make_folder(trial)
-      _ = sharing.square.make_file("{trial}/square")
-      _ = sharing.plan.make_file("{trial}/plan")
-    })
+fn LockedSite.replace_design(
+  self,
+  rehearsal: Rehearsal,
+  access: SiteAccess,
+  may_relax: Bool,
+) -> Summary {
+  next = rehearsal.next
+  if @site.is_fenced { return @site.save_revision(next, rehearsal.seen, access) }
+
+  // An older copy of the program knows nothing of the design's lock, and may be running now. It
+  // can't begin a save once the squares are fenced off, so wait for any that it has begun, and look
+  // again. The rehearsal has kept a revision that won't go through from disturbing it.
+  fenced = @site.fence()
+  seen = {
+    @locks.wait_for_squares(fenced.plan)
+    fenced.review(next, may_relax)
+  } catch e {
+    fenced.unfence()
+    fail e
   }
 
-  sharing
+  fenced.save_revision(next, seen, access)
+}
+
+// Moves the squares to where an older copy doesn't look, and returns the site as it then is.
+fn Site.fence(self) -> Site {
+  io.rename(original_squares(@folder), numbered_squares(@folder, 0))
+  Site { ..self, is_fenced: true }
+}
+
+fn Site.unfence(self) {
+  io.rename(numbered_squares(@folder, 0), original_squares(@folder))
+}
+
+// Saves the new plan with all the work that was seen, as the site's next revision.
+fn Site.save_revision(self, next: Plan, seen: Survey, access: SiteAccess) -> Summary {
+  revised = seen.carried_to(next)
+  @make_locks(next, access)
+  @save_design(@revision + 1, revised, access)
+  remove_squares_before(@folder, @revision + 1)
+  revision.summary(@plan, revised)
 }
 
 // A square that's new to the design gets a new lock even if it has one, since that may have been
@@ -159,14 +196,15 @@ fn Site.sharing(self) -> SiteAccess {
 fn Site.make_locks(self, next: Plan, access: SiteAccess) {
   needed = next.squares.keys()
     .filter(square => not @plan.squares.has(square) or not locks.has_file(@folder, square))
-  locks.make_files(@folder, needed, access, @template_square())
+  locks.make_files(@folder, needed, access, @square_template())
 }
 
-fn Site.template_square(self) -> Path? {
+// New squares and their locks take their other attributes from the first of the current squares.
+fn Site.square_template(self) -> Path? {
   @plan.squares.keys().first().map(square => @square_path(square))
 }
 
-fn Site.save_design(self, revision: Size, revised: Survey, sharing: SiteAccess) {
+fn Site.save_design(self, revision: Size, revised: Survey, access: SiteAccess) {
   proved require revision > @revision
 
   // The plan is saved last, and names the folder that has just been written.
@@ -188,10 +226,10 @@ fn Site.save_design(self, revision: Size, revised: Survey, sharing: SiteAccess) 
   (spacing, piles) = (revised.plan.spacing, revised.plan.piles)
   {
     _ = io.open_to_write(plan_path(@folder), create: false)  // A rename wouldn't ask if it may.
-    @write_squares(squares, revised, sharing)
+    @write_squares(squares, revised, access)
 
     // A plain save would take the plan from its owner, who may not be in its group.
-    file = sharing.plan.make_file(draft, template: plan_path(@folder))
+    file = access.plan.make_file(draft, template: plan_path(@folder))
     file.add(file_text(PlanFile { revision, spacing, piles }))
     file.close()
   } catch e {
@@ -202,7 +240,7 @@ fn Site.save_design(self, revision: Size, revised: Survey, sharing: SiteAccess) 
   io.rename(draft, plan_path(@folder))
 }
 
-fn Site.write_squares(self, to: Path, revised: Survey, sharing: SiteAccess) {
+fn Site.write_squares(self, to: Path, revised: Survey, access: SiteAccess) {
   claim if succeeds {
     every square, listed in revised.squares {
       any write_square(path, positions, _, _) returned _ {
@@ -217,11 +255,11 @@ fn Site.write_squares(self, to: Path, revised: Survey, sharing: SiteAccess) {
     }
   }
 
-  template = @template_square()
+  template = @square_template()
   io.remove_tree(to, durable: false)  // A revision that was cut short may have left it.
-  sharing.folder.make_folder(to)
+  access.folder.make_folder(to)
   for square, positions in revised.squares {
-    write_square(square_path(to, square), positions, sharing.square, template)
+    write_square(square_path(to, square), positions, access.square, template)
   }
 
   io.sync_tree(to)

@@ -6,9 +6,7 @@ import io
 import json { Json }
 import system
 import ./access { Access, SiteAccess }
-import ./layout {
-  numbered_squares, original_squares, plan_path, square_name, square_path, with_draft,
-}
+import ./layout { numbered_squares, original_squares, plan_path, square_name, square_path }
 import ./locks { Holder, Locks }
 import ./map { Square, are_closer }
 import ./piles { Name, Pile, Position, State, Work }
