@@ -178,6 +178,7 @@ fn Survey.prospect(self, pile: Pile, rig_at: Point) -> Prospect {
   neighbors = @neighbors(pile)
   in_the_way = zones.obstacles(@plan.spacing, neighbors, pile.center, @now)
   prove in_the_way == @obstacles(pile)
+  prove in_the_way.is_empty() == @ground(pile).is_clear(@now)
   proof @ground(pile).opens_with_last_obstacle(in_the_way, @now)
   Prospect {
     pile,
