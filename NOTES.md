@@ -61,8 +61,9 @@
 - A rig holds one unreported claim at a time, but may have several holes waiting for concrete. If it
   asks again it gets the same claim, or is told to stop if that pile is no longer clear.
 - `status`, and the search for a nearby pile, read without locks, and start again if anyone saves
-  meanwhile. So they see the site as it was at one moment while they ran, which may be out of date
-  by the time that they answer. A claim is always checked again under the locks.
+  meanwhile, with no limit. What they saw may be out of date by the time that they answer, so a
+  claim is always checked again under the locks. If another crew got there first, `--near` chooses
+  again.
 
 ### Reports
 - Only the rig that's named on a pile can report on it, except that `bored --unclaimed` takes over
@@ -99,10 +100,9 @@
   which nothing reads.
 
 ### Locks and damage
-- On a site from an older version, or whose `locks` was emptied, the first claim, report or revision
-  makes `locks/design` and `locks/queue`, even if it's refused or is a dry run. They get the
-  permissions of `plan.json`, unless a crew that doesn't own the site makes them on a disk with no
-  ACLs. Then they take that crew's umask.
+- If `locks/design` and `locks/queue` are missing from their folder, even a refused command or a dry
+  run makes them. They get the permissions of `plan.json`, apart from the limit that README.md gives
+  for a disk with no ACLs.
 - A `locks` folder that's made again gets the permissions of the squares' folder.
 - A damaged square stops every claim, revision and `status`, but only the reports in or next to that
   square. Files have no checksum, so that a damaged site can be repaired by hand.
@@ -112,6 +112,6 @@
   A pour's warnings for the engineer come last, sorted by name. In `init` and `revise`, those of
   shared places come last, in order of their first names.
 - Names sort by their bytes, so W10 comes before W2.
-- Times are printed in UTC.
+- Times are printed in UTC, rounded up to a second.
 - Help exits with 0 only if it's all that was typed, and otherwise with 2, since 0 means that a crew
   may drill, or that its report is saved. A pile whose name starts with a dash goes after `--`.
