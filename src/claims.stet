@@ -175,15 +175,12 @@ pub fn report(locked: LockedSite, pile: Pile, news: Report) -> Receipt {
   // No pour is missed for being in another square: a pile that wasn't read couldn't break the
   // table with this one, whatever its state.
   claim if succeeds {
+    plan = locked.site.plan
     any LockedSite.lock_area(_, _) returned area {
-      result.clashing_pours == area.neighbors.filter(
-        other => break_a_row(locked.site.plan.spacing, result.position, other)
-      )
-        and every other in locked.site.plan.piles, state: State {
-          if break_a_row(locked.site.plan.spacing, result.position, Position {
-            pile: other,
-            state,
-          }) {
+      result.clashing_pours
+          == area.neighbors.filter(other => break_a_row(plan.spacing, result.position, other))
+        and every other in plan.piles, state: State {
+          if break_a_row(plan.spacing, result.position, Position { pile: other, state }) {
             other == pile or area.neighbors.any(neighbor => neighbor.pile == other)
           }
         }
